@@ -1,0 +1,14 @@
+# Notes
+
+## Open questions about the spec
+- **What is a pounce?** The spec doesn't say. Here it's two paths in a straight line in one step, over whatever lies between, even food. It can't cross a hedge.
+- **May the feather's holder decline a tie?** Here they can't, and the winner of a bid has to move. So the feather can be a burden, and in a few positions neither side can force a win. The review calls those "open".
+- **What does "force a win" allow for?** Here it means winning for certain, even against someone who guesses every bid. A good chance doesn't count.
+
+## Rules that must always hold
+1. The two purses always add up to the same number of tokens, and nobody bids more than they have.
+2. The higher bidder steers, and pays exactly their bid to the other. A tie goes to the holder of the feather, which then changes hands, and only then.
+3. Nobody learns my bid before making their own, and that includes the server when it plays. A bid can't be changed.
+4. Only the winner of the bid moves the griffin. Only the eagle flies, only the lion pounces, and no move leads back, so every match ends at food.
+5. The review calls a position won only if that side could force a win from there.
+6. Nobody else can act for my seat, and an opponent who disconnects doesn't leave me stuck.

@@ -28,6 +28,15 @@ test "a typo doesn't end the connection, and quit does" with scenarios {
   })
 }
 
+test "gardens shows every map" with scenarios {
+  with_server(() => {
+    connect("ann")
+    maps = say("ann", "gardens")
+    expect maps.starts_with("The patio, up to 5 turns:\n")
+    expect maps.count("(G)") == 3
+  })
+}
+
 test "a line that's too long ends the connection" with scenarios {
   with_server(() => {
     connect("ann")

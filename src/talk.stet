@@ -25,6 +25,7 @@ pub fn handle_connection(edit connection: listener.Connection) {
     // People make typos, so a line that isn't a command doesn't end the connection.
     match command.parse(line) {
       some(:help) => connection.send(guide.help)
+      some(:gardens) => connection.send(guide.gardens())
       some(:quit) => return connection.send("Goodbye.\n")
       none => connection.send("That isn't a command. Type 'help' for the list.\n")
     }

@@ -1,0 +1,40 @@
+import ./bidding { Purses, Side }
+import ./solver { Position }
+
+test "in every garden, whoever starts with the feather can force a win" {
+  feather = each(Side.all)
+  start = Position { spot: 0, purses: Purses.even(feather) }
+  expect each(Layout.all).solution().leader(start) == feather
+}
+
+test "every spot can be reached, and the summary gives the longest match" {
+  layout = each(Layout.all)
+  garden = layout.garden()
+  var longest = Map.of_pairs([(0, 0)])
+  for at in 0..garden.spots.size {
+    turns = longest.get(at) else panic("spot {at} can't be reached")
+    for side in Side.all {
+      for move in garden.moves(at, side) {
+        to = garden.destination(at, side, move) else panic("a listed move is legal")
+        longest[to] = max(longest.get(to) else 0, turns + 1)
+      }
+    }
+  }
+
+  expect layout.summary == "up to {longest.values().max() else 0} turns"
+}
+
+test "the maze has positions that neither side can force" {
+  solution = Layout.maze.solution()
+  var open_count = 0
+  for spot in 0..solution.garden.spots.size {
+    for eagle in 0..=bidding.total_tokens {
+      for feather in Side.all {
+        position = Position { spot, purses: Purses { eagle, feather } }
+        if solution.leader(position) is none { open_count += 1 }
+      }
+    }
+  }
+
+  expect open_count == 2
+}

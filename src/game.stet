@@ -1,0 +1,138 @@
+// One match: sealed bids, then a move by whoever won them, until the griffin reaches food.
+//
+// A sealed bid is private to this module, and `stage` is the only way to ask about it.
+import ./bidding { Bids, Purses, Sale, Side, Tokens, settle }
+import ./garden { Garden, Move }
+import ./solver { Position }
+
+pub data Turn { before: Position, bids: Bids, move: Move, after: Position }
+
+pub fn Turn.sale(self) -> Sale { settle(@before.purses, @bids) }
+
+type Phase = no_bids | one_bid(side: Side, amount: Tokens) | both_bids(Bids)
+
+// `position` is from the start of the turn, so the payment only shows in it after the move.
+pub type Game {
+  pub readonly garden: Garden,
+  pub readonly position: Position,
+  pub readonly turns: List<Turn> = [],
+  phase: Phase = :no_bids,
+}
+  claim @position.spot < @garden.spots.size
+
+  // Nobody has bid more than they have.
+  claim if @phase is :one_bid(side, amount) { amount <= @position.purses.of(side) }
+  claim if @phase is :both_bids(bids) { @position.purses.can_cover(bids) }
+
+  // Every turn goes onward, so a match can't go on forever.
+  claim @turns.size <= @position.spot
+
+pub fn Game.new(take garden: Garden, feather: Side) -> Game {
+  Game { garden, position: Position { spot: 0, purses: Purses.even(feather) } }
+}
+
+// What one side may know of the turn that's being played.
+pub type Stage =
+  | bidding(own: Tokens?, has_rival_bid: Bool)
+  | steering(bids: Bids, sale: Sale)
+  | over(winner: Side)
+
+pub fn Game.stage(self, viewer: Side) -> Stage {
+  if @winner() is some(winner) { return :over(winner) }
+  match @phase {
+    :no_bids => :bidding(none, false)
+    :one_bid(side, amount) if side == viewer => :bidding(amount, false)
+    :one_bid(_, _) => :bidding(none, true)
+    :both_bids(bids) => :steering(bids, settle(@position.purses, bids))
+  }
+}
+
+pub fn Game.winner(self) -> Side? { @garden.spots[@position.spot].food }
+
+// The spots that the griffin has stood on, ending with the one that it's on now.
+pub fn Game.trail(self) -> List<Size> { @turns.map(turn => turn.before.spot) + [@position.spot] }
+
+pub type Refusal = match_over | already_bid | cannot_afford | not_steering | no_such_move
+
+pub fn Game.bid(edit self, side: Side, amount: Int) fails Refusal {
+  // Each side gets one bid a turn, of anything from nothing to its whole purse.
+  claim succeeds
+    == ((old self).stage(side) is :bidding(none, _) and 0 <= amount <= @position.purses.of(side))
+  claim if fails { identical(self, old self) }
+  claim identical(self, Game { ..old self, phase: @phase })
+
+  // The bids that are revealed are the ones that were made.
+  claim if succeeds {
+    if (old self).stage(side.other()) is :bidding(some(rival), _) {
+      @stage(side) is :steering(bids, _)
+        and bids.of(side) == amount
+        and bids.of(side.other()) == rival
+    } else {
+      @stage(side) is :bidding(some(own), false) and own == amount
+    }
+  }
+
+  if @winner() is not none { fail Refusal.match_over }
+  rival: Tokens? = match @phase {
+    :no_bids => none
+    :one_bid(bidder, sealed) if bidder != side => sealed
+    :one_bid(_, _) | :both_bids(_) => fail Refusal.already_bid
+  }
+
+  if not (0 <= amount <= @position.purses.of(side)) { fail Refusal.cannot_afford }
+  @phase = if rival is some(sealed) {
+    :both_bids(Bids.by(side, amount, sealed))
+  } else {
+    :one_bid(side, amount)
+  }
+}
+
+// Returns the turn that this move completes.
+pub fn Game.steer(edit self, side: Side, move: Move) -> Turn fails Refusal {
+  // The winner of the bids may make any of their moves, and nobody else may move.
+  claim succeeds
+    == ((old self).stage(side) is :steering(_, sale)
+      and sale.winner == side
+      and @garden.destination(old @position.spot, side, move) is not none)
+  claim if fails { identical(self, old self) }
+  claim @garden == old @garden
+
+  // The next turn starts where the move ends, with the bid paid, and the record says so.
+  claim if succeeds {
+    (old self).stage(side) is :steering(bids, _)
+      and @position.purses == settle(old @position.purses, bids).purses
+      and @garden.destination(old @position.spot, side, move) == @position.spot
+      and result == Turn { before: old @position, bids, move, after: @position }
+      and @turns == old @turns + [result]
+      and @phase == :no_bids
+  }
+
+  (bids, sale) = match @stage(side) {
+    :over(_) => fail Refusal.match_over
+    :steering(bids, sale) if sale.winner == side => (bids, sale)
+    :steering(_, _) | :bidding(_, _) => fail Refusal.not_steering
+  }
+
+  spot = @garden.destination(@position.spot, side, move) else fail Refusal.no_such_move
+  turn = Turn { before: @position, bids, move, after: Position { spot, purses: sale.purses } }
+  @phase = :no_bids
+  @position = turn.after
+  @turns.push(turn)
+  turn
+}
+
+// Until a side has bid, all that it can read of the game is the same whatever the other side bid.
+// Nothing calls this. It's here to be proved.
+pub fn keeps_bids_secret(game: Game, viewer: Side, one_bid: Tokens, another_bid: Tokens) -> Bool {
+  require game.stage(viewer) == :bidding(none, false)
+  require max(one_bid, another_bid) <= game.position.purses.of(viewer.other())
+  claim succeeds and result
+
+  var one = copy game, another = copy game
+  one.bid(viewer.other(), one_bid)
+  another.bid(viewer.other(), another_bid)
+  one.stage(viewer) == another.stage(viewer)
+    and one.position == another.position
+    and one.turns == another.turns
+    and one.garden == another.garden
+}

@@ -23,6 +23,11 @@ pub data Purses { eagle: Tokens, feather: Side }
 
 pub fn Purses.even(feather: Side) -> Purses { Purses { eagle: total_tokens / 2, feather } }
 
+// The purses when `side` has `tokens`.
+pub fn Purses.giving(side: Side, tokens: Tokens, feather: Side) -> Purses {
+  Purses { eagle: if side == :eagle { tokens } else { total_tokens - tokens }, feather }
+}
+
 pub fn Purses.of(self, side: Side) -> Tokens {
   match side {
     :eagle => @eagle

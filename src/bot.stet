@@ -58,9 +58,8 @@ pub fn choose_move(solution: Solution, spot: Size, sale: Sale) -> Move {
       can_force(solution.garden, sale.winner, Position { spot: to, purses: sale.purses })
     }
 
-  legal = solution.garden.moves(spot, sale.winner)
-  winning = legal.filter(move => solution.is_won(sale.winner, outcome(solution, spot, sale, move)))
-  choices = if winning.is_empty() { legal } else { winning }
+  winning = solution.winning_moves(spot, sale)
+  choices = if winning.is_empty() { solution.garden.moves(spot, sale.winner) } else { winning }
   choices.min_by(move => difficulty(solution, sale.winner, outcome(solution, spot, sale, move)))
     else panic("the griffin is never stuck short of food")
 }

@@ -6,6 +6,7 @@ import ./garden { Garden, Move }
 import ./solver { Position }
 
 pub data Turn { before: Position, bids: Bids, move: Move, after: Position }
+  where before.purses.can_cover(bids)
 
 pub fn Turn.sale(self) -> Sale { settle(@before.purses, @bids) }
 

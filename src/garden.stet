@@ -45,6 +45,9 @@ pub table Gait | verb: Str {
 
 pub data Move { gait: Gait, way: Way }
 
+// A move as a player types it.
+pub fn Move.words(self) -> Text { "{@gait.name} {@way.name}" }
+
 pub const all_moves = [
   Move { gait: :walk, way: :left },
   Move { gait: :walk, way: :right },

@@ -12,7 +12,7 @@ const picture = `
 fn reach(at: Size, side: Side) -> List<Text> {
   garden = Garden.from_picture(picture)
   garden.moves(at, side)
-    .map(move => "{move.gait.name} {move.way.name} to {garden.destination(at, side, move) else -1}")
+    .map(move => "{move.words()} to {garden.destination(at, side, move) else -1}")
 }
 
 test "the eagle flies over a hedge, and the lion can't" {

@@ -180,12 +180,34 @@ pub fn Solution.leader(self, position: Position) -> Side? {
   if @is_won(:eagle, position) { :eagle } else if @is_won(:lion, position) { :lion } else { none }
 }
 
-// Whether `side` can force a win once the bids are settled, and before the winner has moved.
-pub fn Solution.is_won_after(self, side: Side, spot: Size, sale: Sale) -> Bool {
+// The same, once the bids are settled and before their winner has moved.
+pub fn Solution.leader_after(self, spot: Size, sale: Sale) -> Side? {
   require spot < @garden.spots.size
-  claim result == sale_forces(@garden, side, spot, sale)
+  claim every side: Side { (result == side) == sale_forces(@garden, side, spot, sale) }
 
-  is_winning_sale(@garden, @wins, side, spot, sale)
+  prove every later: Position {
+    not (can_force(@garden, :eagle, later) and can_force(@garden, :lion, later))
+  } by {
+    only_one_can_force(@garden, later)
+  }
+
+  if is_winning_sale(@garden, @wins, :eagle, spot, sale) { return :eagle }
+  if is_winning_sale(@garden, @wins, :lion, spot, sale) { :lion } else { none }
+}
+
+// The moves that leave the winner of `sale` with a forced win.
+pub fn Solution.winning_moves(self, spot: Size, sale: Sale) -> List<Move> {
+  require spot < @garden.spots.size
+  claim every move: Move {
+    result.has(move)
+      == (@garden.destination(spot, sale.winner, move) is some(to)
+        and can_force(@garden, sale.winner, Position { spot: to, purses: sale.purses }))
+  }
+
+  all_moves.filter(
+    move => @garden.destination(spot, sale.winner, move) is some(to)
+      and @is_won(sale.winner, Position { spot: to, purses: sale.purses })
+  )
 }
 
 // The bids that keep a forced win, from the lowest up.

@@ -1,0 +1,90 @@
+import ./bidding { Purses }
+import ./game { Game }
+import ./garden { Garden }
+import ./layouts { Layout }
+
+const left = Move { gait: :walk, way: :left }
+const right = Move { gait: :walk, way: :right }
+
+// The first step is worth nothing, and the second decides the match. So the lion can force a win by
+// bidding 0, which costs the eagle either tokens or the feather.
+const corridor = `
+  o
+   \
+    o
+   / \
+  M   S
+  `
+
+// Plays the eagle's bid, the lion's bid and the move of each turn. The eagle has the feather.
+fn review_of(script: [(Int, Int, Move)]) -> Text {
+  solution = solver.solve(Garden.from_picture(corridor))
+  var game = Game(solution.garden, :eagle)
+  for (eagle, lion, move) in script {
+    game.bid(:eagle, eagle)
+    game.bid(:lion, lion)
+    :steering(_, sale) = game.stage(:eagle) else panic("both have bid")
+    _ = game.steer(sale.winner, move)
+  }
+
+  write(solution, game.turns).trim_prefix(heading)
+}
+
+test "each bid that gives up a forced win is decisive, and the review gives the right ones" {
+  expect review_of([(0, 2, right), (9, 10, left)]) == """
+      turn  eagle bid  lion bid   step                afterward
+                                  (start)             won for the lion
+      1     0 of 20*   2 of 20    lion walks right    won for the eagle
+      2     9 of 22*   10 of 18   lion walks left     won for the lion
+    Turn 1, a decisive bid: the lion bid 2, which left it won for the eagle.
+      A bid of 0 would have kept it won for the lion.
+    Turn 2, a decisive bid: the eagle bid 9, which left it won for the lion.
+      A bid of 18 to 22 would have kept it won for the eagle.
+
+    """
+}
+
+test "a bad bid that went unpunished isn't decisive" {
+  expect review_of([(5, 3, right), (0, 1, left)])
+    .ends_with("\nNo bid turned this match. It was won for the lion all the way.\n")
+}
+
+test "a wrong step is blamed on the step, and not on the bid" {
+  expect review_of([(0, 0, right), (5, 20, right)]).ends_with("""
+    lion walks right    won for the eagle
+    Turn 2, a decisive step: the lion chose 'walk right', which left it won for the eagle.
+      Choosing 'walk left' would have kept it won for the lion.
+
+    """)
+}
+
+test "a position that neither side can force is called open" {
+  // From each of the open positions in the maze, the eagle bids all that it has.
+  solution = Layout.maze.solution()
+  var seen = 0
+  for spot in 0..solution.garden.spots.size {
+    for eagle in 0..=bidding.total_tokens {
+      for feather in Side.all {
+        before = Position { spot, purses: Purses { eagle, feather } }
+        if solution.leader(before) is not none { continue }
+        bids = Bids { eagle, lion: 0 }
+        sale = bidding.settle(before.purses, bids)
+        move = solution.garden.moves(spot, sale.winner)[0]
+        to = solution.garden.destination(spot, sale.winner, move) else panic("the move is legal")
+        text = write(solution, [
+          Turn { before, bids, move, after: Position { spot: to, purses: sale.purses } },
+        ])
+        expect text.contains("(start)             open\n")
+        expect text.contains(
+          "Turn 1, a decisive bid: it was open, and the bids left it won for the lion.\n"
+        )
+        seen += 1
+      }
+    }
+  }
+
+  expect seen > 0
+}
+
+expect ranges([4]) == "4"
+expect ranges([0, 2, 3, 4, 9, 10]) == "0 or 2 to 4 or 9 to 10"

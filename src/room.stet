@@ -1,0 +1,115 @@
+// A match and its two seats. It plays the server's seat, and works out what each side is told.
+import ./bidding { Side }
+import ./bot { Skill }
+import ./drawing
+import ./game { Game }
+import ./garden { Move }
+import ./layouts { Layout }
+import ./narration
+import ./review
+
+pub type Occupant = person(id: Int) | server(Skill)
+
+pub type Action = bid(Int) | steer(Move)
+
+// What each side has to be told.
+pub type News { eagle: Text = "", lion: Text = "" }
+
+pub fn News.to(self, side: Side) -> edit Text {
+  match side {
+    :eagle => @eagle
+    :lion => @lion
+  }
+}
+
+fn News.tell_both(edit self, text: Str) {
+  for side in Side.all { @to(side).add(text) }
+}
+
+pub type Room { layout: Layout, game: Game, eagle: Occupant, lion: Occupant }
+
+pub fn Room.occupant(self, side: Side) -> edit Occupant {
+  match side {
+    :eagle => @eagle
+    :lion => @lion
+  }
+}
+
+pub fn Room.is_over(self) -> Bool { @game.winner() is not none }
+
+// Starts a match in which `first` plays `side`, and has the feather.
+pub fn open(layout: Layout, side: Side, first: Occupant, second: Occupant) -> (Room, News) {
+  (eagle, lion) = if side == :eagle { (first, second) } else { (second, first) }
+  var room = Room { layout, game: Game(layout.garden(), side), eagle, lion }, news = News {}
+  for viewer in Side.all {
+    rival = match room.occupant(viewer.other()) {
+      :person(_) => "another player"
+      :server(skill) => "the {skill.name} server"
+    }
+
+    news.to(viewer).add("The match is in the {layout.name}, against {rival}.\n{drawing.legend}")
+    news.to(viewer).add(narration.board(room.game, viewer))
+  }
+
+  room.carry_on(edit news)
+  (room, news)
+}
+
+pub fn Room.look(self, viewer: Side) -> Text {
+  narration.board(@game, viewer) + narration.prompt(@game, viewer)
+}
+
+pub fn Room.act(edit self, side: Side, action: Action) -> News {
+  var news = News {}
+  @apply(side, action, edit news) catch refusal {
+    news.to(side).add("{narration.excuse(refusal)}\n{narration.prompt(@game, side)}")
+    return news
+  }
+
+  @carry_on(edit news)
+  news
+}
+
+fn Room.apply(edit self, side: Side, action: Action, edit news: News) {
+  match action {
+    :bid(amount) => {
+      @game.bid(side, amount)
+      if @game.stage(side) is :steering(bids, sale) {
+        news.tell_both(narration.auction(bids, sale))
+      } else if @occupant(side) is :person(_) {
+        news.to(side.other()).add("The {side.name} has bid.\n")
+      }
+    }
+    :steer(move) => {
+      turn = @game.steer(side, move)
+      news.tell_both(narration.step(turn))
+      if @game.winner() is some(winner) {
+        for viewer in Side.all { news.to(viewer).add(narration.ending(@game, winner, viewer)) }
+        news.tell_both(review.write(@layout.solution(), @game.turns))
+      } else {
+        for viewer in Side.all { news.to(viewer).add(narration.board(@game, viewer)) }
+      }
+    }
+  }
+}
+
+// Lets the server play until the match is over or it's a person's turn, and then prompts both
+// sides.
+fn Room.carry_on(edit self, edit news: News) {
+  while Side.all.filter_map(side => @server_action(side)).first() is some((side, action)) {
+    @apply(side, action, edit news) catch _ { panic("the server only plays by the rules") }
+  }
+
+  for side in Side.all { news.to(side).add(narration.prompt(@game, side)) }
+}
+
+fn Room.server_action(self, side: Side) -> (Side, Action)? {
+  :server(skill) = @occupant(side) else return none
+  solution = @layout.solution()
+  match @game.stage(side) {
+    :bidding(none, _) => (side, :bid(bot.choose_bid(solution, skill, side, @game.position)))
+    :steering(_, sale) if sale.winner == side =>
+      (side, :steer(bot.choose_move(solution, @game.position.spot, sale)))
+    :bidding(some(_), _) | :steering(_, _) | :over(_) => none
+  }
+}

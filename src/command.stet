@@ -1,14 +1,76 @@
 // Reads what a player types.
+import ./bidding { Side }
+import ./bot { Skill }
+import ./garden { Gait, Move, Way, all_moves }
+import ./layouts { Layout }
+import ./lobby { Request }
 
-pub type Command = help | gardens | quit
+pub type Command = help | rules | gardens | quit | request(Request)
+
+const default_side = Side.eagle
+const default_layout = Layout.orchard
+const default_skill = Skill.gentle
 
 // Returns none if the line isn't a command. Case and extra spaces don't matter.
 pub fn parse(line: [u8]) -> Command? {
   text = (try line.utf8()).lower_ascii()
   match text.words().list() {
     ["help"] => :help
+    ["rules"] => :rules
     ["gardens"] => :gardens
     ["quit"] => :quit
+    words => :request(try parse_request(words))
+  }
+}
+
+fn parse_request(words: [Str]) -> Request? {
+  match words {
+    ["play", ..] => {
+      choices = try parse_choices(words[1..])
+      :play(
+        choices.side else default_side,
+        choices.layout else default_layout,
+        choices.skill else default_skill,
+      )
+    }
+    ["look"] => :look
+    ["leave"] => :leave
+    ["bid", amount] => :act(:bid(try amount.to_int()))
+    [word] => if word.to_int() is some(amount) {
+      :act(:bid(amount))
+    } else {
+      :act(:steer(try move_with_initials(word)))
+    }
+    [gait, way] =>
+      :act(:steer(Move { gait: try Gait.from_name(gait), way: try Way.from_name(way) }))
     else => none
   }
+}
+
+fn move_with_initials(word: Str) -> Move? {
+  for move in all_moves {
+    if word == "{move.gait.name[..1]}{move.way.name[..1]}" { return move }
+  }
+
+  none
+}
+
+type Choices { side: Side? = none, layout: Layout? = none, skill: Skill? = none }
+
+// The words may come in any order, but each thing can only be chosen once.
+fn parse_choices(words: [Str]) -> Choices? {
+  var choices = Choices {}
+  for word in words {
+    if choices.side is none and Side.from_name(word) is some(side) {
+      choices.side = side
+    } else if choices.layout is none and Layout.from_name(word) is some(layout) {
+      choices.layout = layout
+    } else if choices.skill is none and Skill.from_name(word) is some(skill) {
+      choices.skill = skill
+    } else {
+      return none
+    }
+  }
+
+  choices
 }

@@ -1,18 +1,42 @@
 // The fixed texts that explain the game.
+import ./bidding { total_tokens }
 import ./drawing
 import ./layouts { Layout }
 
 pub const welcome = """
   HALF EAGLE, HALF LION
   One griffin, two appetites, and an auction for every step.
-  Type 'help' for the commands.
+  Type 'rules' to learn, 'play' to start, or 'help' for all the commands.
 
   """
 
 pub const help = """
-  gardens              show the maps
-  help                 show this list
-  quit                 hang up
+  play [SIDE] [GARDEN] [SKILL]   play against the server, as in 'play lion patio'
+      SIDE is eagle or lion, GARDEN is patio, orchard or maze,
+      and SKILL is gentle or fierce. 'play' is 'play eagle orchard gentle'.
+  bid 5, or just 5               make your secret bid
+  walk, fly or pounce, then left or right
+                                 move, as in 'fly left', or just 'fl'
+  look                           show the match again
+  leave                          give up your seat
+  rules, gardens, help, quit
+
+  """
+
+pub const rules = """
+  You are half of a griffin. The eagle half wants birdseed, and the lion half
+  wants mice. The first food that the griffin lands on decides who wins.
+
+  Each half starts with {total_tokens / 2} tokens. Every turn, both bid in secret. The higher
+  bidder pays that bid to the other, and has to move the griffin. A tie goes to
+  whoever holds the feather, who pays as usual and hands the feather over.
+
+  Every move goes down the map, to the left or right as you see it:
+    walk     either half follows a path to the next spot
+    fly      the eagle crosses a hedge to the next spot
+    pounce   the lion leaps along two paths in a straight line, even over food
+
+  Afterward, the server reviews the bids that decided the match.
 
   """
 

@@ -28,11 +28,16 @@ fn News.tell_both(edit self, text: Str) {
 
 pub type Room { layout: Layout, game: Game, eagle: Occupant, lion: Occupant }
 
-pub fn Room.occupant(self, side: Side) -> edit Occupant {
+fn Room.occupant(self, side: Side) -> edit Occupant {
   match side {
     :eagle => @eagle
     :lion => @lion
   }
+}
+
+// The id of each person who has a seat, with their side.
+pub fn Room.people(self) -> List<(Side, Int)> {
+  Side.all.filter_map(side => if @occupant(side) is :person(id) { (side, id) } else { none })
 }
 
 pub fn Room.is_over(self) -> Bool { @game.winner() is not none }

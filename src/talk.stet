@@ -1,9 +1,11 @@
 // Handles one connection: it reads each line, and sends the reply.
 import net
+import shared_state
 import tasks
 import server/listener
 import ./command
 import ./guide
+import ./lobby { Shared }
 
 const max_line_size = 256
 
@@ -15,18 +17,36 @@ pub const options: listener.Options = listener.Options {
   limits: tasks.Limits { cpu: :per_slice(10s), memory: 4 << 20 },
 }
 
+// However the connection ends, even in a panic, its Guest is dropped, and that frees its seat.
+unique type Guest { id: Int } cleanup depart(id)
+
+fn depart(id: Int) { shared_state.change(Shared, (state, _) => state.depart(id)) }
+
 pub fn handle_connection(edit connection: listener.Connection) {
+  guest = Guest { id: shared_state.change(Shared, (state, _) => state.arrive()) }
   connection.send(guide.welcome)
   loop {
+    connection.send(shared_state.change(Shared, (state, _) => state.take_output(guest.id)))
     connection.mark_idle()
-    line = connection.read_line(max_line_size)
+    line = connection.read_line_or(
+      max_line_size,
+      lobby.bell(guest.id),
+      () => shared_state.read(Shared, state => state.has_output(guest.id)),
+    ) else continue
     if line.trim().is_empty() { continue }
 
     // People make typos, so a line that isn't a command doesn't end the connection.
     match command.parse(line) {
       some(:help) => connection.send(guide.help)
+      some(:rules) => connection.send(guide.rules)
       some(:gardens) => connection.send(guide.gardens())
       some(:quit) => return connection.send("Goodbye.\n")
+      some(:request(request)) => {
+        // A player may think, or wait for another, for any length of time. TCP keepalive drops a
+        // connection that has died.
+        connection.idle_timeout = forever
+        shared_state.change(Shared, (state, tx) => state.handle(edit tx, guest.id, request))
+      }
       none => connection.send("That isn't a command. Type 'help' for the list.\n")
     }
   }

@@ -1,0 +1,15 @@
+expect parse("play") == :request(:play(:eagle, :orchard, :gentle))
+expect parse("Play fierce LION  patio") == :request(:play(:lion, :patio, :fierce))
+expect parse(each("play lion eagle", "play desert", "bid", "bid five", "walk up", "xl")) is none
+expect parse(each("bid 7", "7")) == :request(:act(:bid(7)))
+
+expect parse(each("pounce left", "pl"))
+  == :request(:act(:steer(Move { gait: :pounce, way: :left })))
+
+expect parse([0xff, 0xfe]) is none
+
+test "every move can be typed as it's offered" {
+  for move in all_moves { expect parse(move.words()) == :request(:act(:steer(move))) }
+}
+
+test "no line makes the parser panic" (line: List<u8>) { _ = parse(line) }

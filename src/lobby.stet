@@ -1,0 +1,109 @@
+// The state that all connections share: who is here, where they sit, and what they're yet to be
+// sent. A change runs on a draft, so if it panics, the state stays as it was and other matches
+// carry on.
+import shared_state { SharedState, Table, Tx, Visitor }
+import tasks
+import ./bidding { Side }
+import ./bot { Skill }
+import ./layouts { Layout }
+import ./room { Action, News, Room }
+
+pub shared port Shared = SharedState<Lobby>
+
+const output_added = tasks.Notify.new()
+
+// Wakes a player's task when its outbox has something.
+pub fn bell(id: Int) -> tasks.Notify { output_added.derive(id) }
+
+// What a player may ask of the lobby. None of these names a seat in a running match, so a player
+// can only act for their own.
+pub type Request = play(side: Side, layout: Layout, skill: Skill) | act(Action) | look | leave
+
+type Place = standing | playing(table: Int, side: Side)
+
+// An outbox needs no limit. A client that stops reading isn't read from either, and its match soon
+// has to wait for it.
+type Player { place: Place = :standing, outbox: Text = "" }
+
+pub type Lobby {
+  players: Table<Int, Player> = Table(),
+  rooms: Table<Int, Room> = Table(),
+  last_player: Int = 0,
+  last_table: Int = 0,
+}
+
+fn Lobby.visit_tables(edit self, edit visitor: Visitor) {
+  @players.visit(edit visitor)
+  @rooms.visit(edit visitor)
+}
+
+pub fn new() -> SharedState<Lobby> { shared_state.new(Lobby {}, Lobby.visit_tables) }
+
+// Returns the new player's id.
+pub fn Lobby.arrive(edit self) -> Int {
+  @last_player += 1
+  @players.put(@last_player, Player {})
+  @last_player
+}
+
+pub fn Lobby.depart(edit self, id: Int) {
+  @vacate(id)
+  @players.remove(id)
+}
+
+pub fn Lobby.has_output(self, id: Int) -> Bool { not @players.at(id).outbox.is_empty() }
+
+pub fn Lobby.take_output(edit self, id: Int) -> Text {
+  replace(edit @players.at_to_edit(id).outbox, "")
+}
+
+pub fn Lobby.handle(edit self, edit tx: Tx, id: Int, request: Request) {
+  match (request, @players.at(id).place) {
+    (:play(side, layout, skill), :standing) => {
+      @last_table += 1
+      @start(edit tx, @last_table, room.open(layout, side, :person(id), :server(skill)))
+    }
+    (:play(_, _, _), _) => @tell(edit tx, id, "You're already at a table. Type 'leave' first.\n")
+
+    (:act(action), :playing(table, side)) => {
+      news = @rooms.at_to_edit(table).act(side, action)
+      @publish(edit tx, table, news)
+    }
+    (:look, :playing(table, side)) => @tell(edit tx, id, @rooms.at(table).look(side))
+    (:leave, :playing(_, _)) => {
+      @vacate(id)
+      @tell(edit tx, id, "You leave the table.\n")
+    }
+    (:act(_) | :look | :leave, :standing) =>
+      @tell(edit tx, id, "You aren't in a match. Type 'play' to start one.\n")
+  }
+}
+
+fn Lobby.start(edit self, edit tx: Tx, table: Int, take opened: (Room, News)) {
+  (match_room, news) = opened
+  @rooms.put(table, match_room)
+  for (side, id) in match_room.people() { @players.at_to_edit(id).place = :playing(table, side) }
+  @publish(edit tx, table, news)
+}
+
+// Gives each person at a table their side's news, and clears the table if the match is over.
+fn Lobby.publish(edit self, edit tx: Tx, table: Int, news: News) {
+  people = @rooms.at(table).people()
+  for (side, id) in people { @tell(edit tx, id, news.to(side)) }
+  if @rooms.at(table).is_over() {
+    for (_, id) in people { @players.at_to_edit(id).place = :standing }
+    @rooms.remove(table)
+  }
+}
+
+fn Lobby.vacate(edit self, id: Int) {
+  match replace(edit @players.at_to_edit(id).place, :standing) {
+    :standing => {}
+    :playing(table, _) => @rooms.remove(table)
+  }
+}
+
+fn Lobby.tell(edit self, edit tx: Tx, id: Int, text: Str) {
+  @players.at_to_edit(id).outbox.add(text)
+  tx.wake_all(bell(id))
+}

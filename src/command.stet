@@ -33,6 +33,13 @@ fn parse_request(words: [Str]) -> Request? {
         choices.skill else default_skill,
       )
     }
+    ["host", ..] => {
+      choices = try parse_choices(words[1..])
+      if choices.skill is not none { return none }
+      :host(choices.side else default_side, choices.layout else default_layout)
+    }
+    ["join", table] => :join(try table.to_int())
+    ["tables"] => :tables
     ["look"] => :look
     ["leave"] => :leave
     ["bid", amount] => :act(:bid(try amount.to_int()))

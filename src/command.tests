@@ -1,5 +1,7 @@
 expect parse("play") == :request(:play(:eagle, :orchard, :gentle))
 expect parse("Play fierce LION  patio") == :request(:play(:lion, :patio, :fierce))
+expect parse("host maze lion") == :request(:host(:lion, :maze))
+expect parse(each("host fierce", "join", "join me")) is none
 expect parse(each("play lion eagle", "play desert", "bid", "bid five", "walk up", "xl")) is none
 expect parse(each("bid 7", "7")) == :request(:act(:bid(7)))
 

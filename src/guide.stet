@@ -14,11 +14,14 @@ pub const help = """
   play [SIDE] [GARDEN] [SKILL]   play against the server, as in 'play lion patio'
       SIDE is eagle or lion, GARDEN is patio, orchard or maze,
       and SKILL is gentle or fierce. 'play' is 'play eagle orchard gentle'.
+  host [SIDE] [GARDEN]           open a table, and wait for another player
+  tables                         list the tables that have a free seat
+  join 3                         take the free seat at table 3
   bid 5, or just 5               make your secret bid
   walk, fly or pounce, then left or right
                                  move, as in 'fly left', or just 'fl'
   look                           show the match again
-  leave                          give up your seat
+  leave                          give up your seat, which the server takes over
   rules, gardens, help, quit
 
   """
@@ -30,6 +33,7 @@ pub const rules = """
   Each half starts with {total_tokens / 2} tokens. Every turn, both bid in secret. The higher
   bidder pays that bid to the other, and has to move the griffin. A tie goes to
   whoever holds the feather, who pays as usual and hands the feather over.
+  You start with the feather if you join a table, or play the server.
 
   Every move goes down the map, to the left or right as you see it:
     walk     either half follows a path to the next spot

@@ -10,6 +10,7 @@ import ./room { Action, News, Room }
 
 pub shared port Shared = SharedState<Lobby>
 
+const max_listed = 20
 const output_added = tasks.Notify.new()
 
 // Wakes a player's task when its outbox has something.
@@ -17,9 +18,19 @@ pub fn bell(id: Int) -> tasks.Notify { output_added.derive(id) }
 
 // What a player may ask of the lobby. None of these names a seat in a running match, so a player
 // can only act for their own.
-pub type Request = play(side: Side, layout: Layout, skill: Skill) | act(Action) | look | leave
+pub type Request =
+  | play(side: Side, layout: Layout, skill: Skill)
+  | host(side: Side, layout: Layout)
+  | join(table: Int)
+  | tables
+  | act(Action)
+  | look
+  | leave
 
-type Place = standing | playing(table: Int, side: Side)
+type Place = standing | hosting(table: Int) | playing(table: Int, side: Side)
+
+// A table whose host has taken `side`, and is waiting for an opponent.
+data Offer { host: Int, side: Side, layout: Layout }
 
 // An outbox needs no limit. A client that stops reading isn't read from either, and its match soon
 // has to wait for it.
@@ -27,6 +38,7 @@ type Player { place: Place = :standing, outbox: Text = "" }
 
 pub type Lobby {
   players: Table<Int, Player> = Table(),
+  offers: Table<Int, Offer> = Table(),
   rooms: Table<Int, Room> = Table(),
   last_player: Int = 0,
   last_table: Int = 0,
@@ -34,6 +46,7 @@ pub type Lobby {
 
 fn Lobby.visit_tables(edit self, edit visitor: Visitor) {
   @players.visit(edit visitor)
+  @offers.visit(edit visitor)
   @rooms.visit(edit visitor)
 }
 
@@ -46,8 +59,8 @@ pub fn Lobby.arrive(edit self) -> Int {
   @last_player
 }
 
-pub fn Lobby.depart(edit self, id: Int) {
-  @vacate(id)
+pub fn Lobby.depart(edit self, edit tx: Tx, id: Int) {
+  @vacate(edit tx, id)
   @players.remove(id)
 }
 
@@ -63,20 +76,61 @@ pub fn Lobby.handle(edit self, edit tx: Tx, id: Int, request: Request) {
       @last_table += 1
       @start(edit tx, @last_table, room.open(layout, side, :person(id), :server(skill)))
     }
-    (:play(_, _, _), _) => @tell(edit tx, id, "You're already at a table. Type 'leave' first.\n")
+    (:host(side, layout), :standing) => @host(edit tx, Offer { host: id, side, layout })
+    (:join(table), :standing) => @join(edit tx, id, table)
+    (:play(_, _, _) | :host(_, _) | :join(_), _) =>
+      @tell(edit tx, id, "You're already at a table. Type 'leave' first.\n")
+    (:tables, _) => @tell(edit tx, id, @list_offers())
 
     (:act(action), :playing(table, side)) => {
       news = @rooms.at_to_edit(table).act(side, action)
       @publish(edit tx, table, news)
     }
     (:look, :playing(table, side)) => @tell(edit tx, id, @rooms.at(table).look(side))
-    (:leave, :playing(_, _)) => {
-      @vacate(id)
+    (:act(_) | :look, :hosting(table)) => @tell(edit tx, id, waiting_at(table))
+    (:leave, :hosting(_) | :playing(_, _)) => {
+      @vacate(edit tx, id)
       @tell(edit tx, id, "You leave the table.\n")
     }
     (:act(_) | :look | :leave, :standing) =>
       @tell(edit tx, id, "You aren't in a match. Type 'play' to start one.\n")
   }
+}
+
+fn Lobby.host(edit self, edit tx: Tx, offer: Offer) {
+  @last_table += 1
+  @offers.put(@last_table, offer)
+  @players.at_to_edit(offer.host).place = :hosting(@last_table)
+  @tell(edit tx, offer.host, waiting_at(@last_table))
+}
+
+fn waiting_at(table: Int) -> Text { "Waiting for another player to type 'join {table}'.\n" }
+
+// The host chose the side and the garden, so the one who joins gets the feather.
+fn Lobby.join(edit self, edit tx: Tx, id: Int, table: Int) {
+  offer = @offers.get(table) else return @tell(
+    edit tx,
+    id,
+    "That table has no free seat. Type 'tables' for those that do.\n",
+  )
+  opened = room.open(offer.layout, offer.side.other(), :person(id), :person(offer.host))
+  @offers.remove(table)
+  @start(edit tx, table, opened)
+}
+
+fn Lobby.list_offers(self) -> Text {
+  if @offers.is_empty() { return "Nobody is waiting. Type 'host' to open a table.\n" }
+
+  var text = ""
+  for table in @offers.keys().sorted().first_items(max_listed) {
+    offer = @offers.at(table)
+    text.add(
+      "Type 'join {table}' to be the {offer.side.other().name} in the {offer.layout.name}.\n"
+    )
+  }
+
+  if @offers.size() > max_listed { text.add("And {@offers.size() - max_listed} more.\n") }
+  text
 }
 
 fn Lobby.start(edit self, edit tx: Tx, table: Int, take opened: (Room, News)) {
@@ -96,10 +150,15 @@ fn Lobby.publish(edit self, edit tx: Tx, table: Int, news: News) {
   }
 }
 
-fn Lobby.vacate(edit self, id: Int) {
+fn Lobby.vacate(edit self, edit tx: Tx, id: Int) {
   match replace(edit @players.at_to_edit(id).place, :standing) {
     :standing => {}
-    :playing(table, _) => @rooms.remove(table)
+    :hosting(table) => @offers.remove(table)
+    :playing(table, side) => {
+      if @rooms.at(table).people().size == 1 { return @rooms.remove(table) }
+      news = @rooms.at_to_edit(table).hand_to_server(side)
+      @publish(edit tx, table, news)
+    }
   }
 }
 

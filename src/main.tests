@@ -1,5 +1,6 @@
 // These tests run the real main on a simulated network and clock.
-import server/scenarios { checkpoint, send_sigterm, wait, write_bytes }
+import tasks
+import server/scenarios { checkpoint, close, send_sigterm, wait, write_bytes }
 import ./guide
 
 fn with_server(scenario: fn()) {
@@ -82,6 +83,101 @@ test "a player may think for as long as they like, and may leave" with scenarios
     expect opening.ends_with(say("ann", "look"))
     expect say("ann", "leave") == "You leave the table.\n"
     expect say("ann", "look") == "You aren't in a match. Type 'play' to start one.\n"
+  })
+}
+
+// Ann hosts as the eagle, and Bob joins as the lion.
+fn seat_ann_and_bob() {
+  connect("ann")
+  connect("bob")
+  expect say("ann", "host eagle patio") == "Waiting for another player to type 'join 1'.\n"
+  expect say("bob", "tables") == "Type 'join 1' to be the lion in the patio.\n"
+  expect say("bob", "join 1").ends_with("The lion has the feather.\nYour bid, 0 to 20?\n")
+  expect receive("ann").contains("You are the eagle")
+}
+
+test "two players play a match, and both get the review" with scenarios {
+  with_server(() => {
+    seat_ann_and_bob()
+    expect say("ann", "5") == "You bid 5. Waiting for the lion.\n"
+    expect receive("bob") == "The eagle has bid.\nYour bid, 0 to 20?\n"
+    expect say("bob", "5").ends_with("Your move: walk left, pounce left?\n")
+    expect receive("ann").starts_with("Bids: eagle 5, lion 5. A tie! The lion pays 5")
+    expect say("ann", "fl").starts_with("You have to win the bid")
+    _ = say("bob", "pl")
+
+    _ = say("ann", "1")
+    _ = say("bob", "0")
+    _ = say("ann", "wl")
+    _ = say("ann", "0")
+    _ = say("bob", "1")
+    bob = say("bob", "wr")
+    ann = receive("ann")
+    expect bob.contains("The griffin eats the mice. You win!")
+    expect ann.contains("The griffin eats the mice. You lose")
+    expect bob.contains("3     0 of 24*   1 of 16    lion walks right    won for the lion\n")
+    expect ann.cut_text("REVIEW").1 == bob.cut_text("REVIEW").1
+  })
+}
+
+test "a third player can't take a seat, act for one or hear the match" with scenarios {
+  with_server(() => {
+    seat_ann_and_bob()
+    connect("eve")
+    expect say("eve", "join 1").starts_with("That table has no free seat.")
+    expect say("eve", "bid 20").starts_with("You aren't in a match.")
+    _ = say("ann", "3")
+    expect say("bob", "4").contains("Bids: eagle 3, lion 4.")
+    expect receive("eve") == ""
+  })
+}
+
+test "when several join at once, just one gets the seat" with scenarios {
+  with_server(() => {
+    _ = say("ann", "host")
+    for i in 0..3 { connect("guest {i}") }
+    replies = simulate(only: [], () => tasks.map_index(3, i => say("guest {i}", "join 1")))
+    expect replies.count(reply => reply.contains("You are the lion")) == 1
+    expect replies.count(reply => reply.starts_with("That table has no free seat.")) == 2
+    expect receive("ann").count("Turn 1.") == 1
+  })
+}
+
+test "bids that arrive together are settled once" with scenarios {
+  with_server(() => {
+    seat_ann_and_bob()
+    lines = [("ann", "7"), ("bob", "2")]
+    replies =
+      simulate(only: [], () => tasks.map(lines, ((who, bid)) => say(who, bid) + receive(who)))
+    for reply in replies { expect reply.count("Purses: eagle 13, lion 27.") == 1 }
+  })
+}
+
+test "the server takes over from a player who goes, and their bid stands" with scenarios {
+  how = each("leave", "quit", "hang up")
+  with_server(() => {
+    seat_ann_and_bob()
+    _ = say("bob", "6")
+    _ = receive("ann")
+    if how == "hang up" { close("bob") } else { _ = say("bob", how) }
+    expect receive("ann")
+      == "The lion has left, and the gentle server takes that seat.\nYour bid, 0 to 20?\n"
+
+    reply = say("ann", "2")
+    expect reply.starts_with("Bids: eagle 2, lion 6.")
+    expect play_to_the_end("ann", reply, 3).contains("The griffin eats")
+  })
+}
+
+test "a table closes when its host goes" with scenarios {
+  with_server(() => {
+    connect("bob")
+    _ = say("ann", "host")
+    expect say("ann", "join 1") == "You're already at a table. Type 'leave' first.\n"
+    close("ann")
+    wait(1s)
+    expect say("bob", "tables") == "Nobody is waiting. Type 'host' to open a table.\n"
+    expect say("bob", "join 1").starts_with("That table has no free seat.")
   })
 }
 

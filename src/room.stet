@@ -75,6 +75,15 @@ pub fn Room.act(edit self, side: Side, action: Action) -> News {
   news
 }
 
+// A bid that was made before its player left still stands.
+pub fn Room.hand_to_server(edit self, side: Side) -> News {
+  var news = News {}
+  @occupant(side) = :server(:gentle)
+  news.to(side.other()).add("The {side.name} has left, and the gentle server takes that seat.\n")
+  @carry_on(edit news)
+  news
+}
+
 fn Room.apply(edit self, side: Side, action: Action, edit news: News) {
   match action {
     :bid(amount) => {

@@ -20,7 +20,9 @@ pub const options: listener.Options = listener.Options {
 // However the connection ends, even in a panic, its Guest is dropped, and that frees its seat.
 unique type Guest { id: Int } cleanup depart(id)
 
-fn depart(id: Int) { shared_state.change(Shared, (state, _) => state.depart(id)) }
+fn depart(id: Int) {
+  shared_state.change(Shared, (state, tx) => state.depart(edit tx, id))
+}
 
 pub fn handle_connection(edit connection: listener.Connection) {
   guest = Guest { id: shared_state.change(Shared, (state, _) => state.arrive()) }

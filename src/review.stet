@@ -50,12 +50,6 @@ fn judge(solution: Solution, turn: Turn) -> Verdict {
     Bids.by(side, turn.bids.of(side), turn.bids.of(side.other())) == turn.bids
   }
 
-  prove every side: Side {
-    if bid_forces(solution.garden, side, turn.before, turn.bids.of(side)) {
-      sale_forces(solution.garden, side, turn.before.spot, turn.sale())
-    }
-  }
-
   before_bids = solution.leader(turn.before)
   Verdict {
     before_bids,

@@ -84,6 +84,7 @@ pub fn solve(garden: Garden) -> Solution {
 
   var wins = Set<Win>()
   for spot in reverse 0..garden.spots.size {
+    // Every answer for the spots that are done is right.
     invariant is_solved_from(garden, wins, spot)
     invariant every win in wins { win.position.spot >= spot }
 

@@ -73,6 +73,11 @@ pub fn Garden.destination(self, at: Size, side: Side, move: Move) -> Size? {
       and (side == :lion or to == link.to)
   }
 
+  // A pounce goes straight on from the next spot, and doesn't cross a hedge there either.
+  claim if result is some(to) and @spots[at].link(move.way) is some(first) and to != first.to {
+    @spots[first.to].link(move.way) == Link { to, is_hedge: false }
+  }
+
   spot = @spots[at]
   if spot.food is not none { return none }
   match (move.gait, side) {

@@ -12,3 +12,14 @@
 4. Only the winner of the bid moves the griffin. Only the eagle flies, only the lion pounces, and no move leads back, so every match ends at food.
 5. The review calls a position won only if that side could force a win from there.
 6. Nobody else can act for my seat, and an opponent who disconnects doesn't leave me stuck.
+
+## Other rules
+- The player who joins a table starts with the feather, since the host chose the side and the garden.
+- The food that the griffin lands on decides the winner, whoever steered it there.
+- `play` and `host` default to the eagle and the orchard, and `play` to the gentle server.
+- The gentle server's bids are off by up to 4 tokens either way, but it moves as well as the fierce one.
+- When a player leaves or disconnects, the gentle server takes the seat, and a bid that they'd made stands. The seat can't be taken back. A match with no people left is dropped.
+- The review is sent once, at the end, to those who are still seated. A bid or a step is "decisive" if it changed who could force a win, so a bad bid that went unpunished isn't mentioned.
+- There's no clock on a turn, and a player whose opponent stalls can `leave`. A connection is dropped after 10 minutes of silence only if it has never gone beyond `help`, `rules` and `gardens`, or has sent half a line.
+- `tables` lists the 20 that have waited longest. Any table can be joined by its number.
+- A line that isn't a command gets a hint, and one over 256 bytes ends the connection. Case doesn't matter.

@@ -10,6 +10,13 @@ pub data Turn { before: Position, bids: Bids, move: Move, after: Position }
 
 pub fn Turn.sale(self) -> Sale { settle(@before.purses, @bids) }
 
+// The turn follows the rules: its bids were paid, and their winner made one of their own moves.
+pub spec fn is_legal(garden: Garden, turn: Turn) -> Bool {
+  turn.before.spot < garden.spots.size
+    and turn.after.purses == turn.sale().purses
+    and garden.destination(turn.before.spot, turn.sale().winner, turn.move) == turn.after.spot
+}
+
 type Phase = no_bids | one_bid(side: Side, amount: Tokens) | both_bids(Bids)
 
 // `position` is from the start of the turn, so the payment only shows in it after the move.
@@ -28,7 +35,21 @@ pub type Game {
   // Every turn goes onward, so a match can't go on forever.
   claim @turns.size <= @position.spot
 
+  // The record is a whole match in this garden. It starts at the top with even purses, has no gaps,
+  // and ends where the griffin is now.
+  claim (@turns.first()?.before else @position) is Position { spot: 0, purses }
+    and purses.of(:eagle) == purses.of(:lion)
+  claim every turn in @turns { is_legal(@garden, turn) }
+  claim every at in 1..@turns.size { @turns[at].before == @turns[at - 1].after }
+  claim if @turns.last() is some(turn) { turn.after == @position }
+
+  // The garden stays the same, and a turn that has been played is never rewritten.
+  claim every method { @garden == old @garden and (old @turns).is_prefix_of(@turns) }
+
 pub fn Game.new(take garden: Garden, feather: Side) -> Game {
+  claim result.garden == garden and result.turns.is_empty() and result.phase == :no_bids
+  claim result.position.purses.feather == feather
+
   Game { garden, position: Position { spot: 0, purses: Purses.even(feather) } }
 }
 

@@ -1,6 +1,6 @@
 // Looks back over a finished match, and points out where a forced win changed hands.
 import ./bidding { Bids, Side, Tokens }
-import ./game { Turn }
+import ./game { Game, Turn }
 import ./garden { Move }
 import ./solver { Position, Solution, bid_forces, can_force, sale_forces }
 
@@ -71,7 +71,21 @@ const heading = """
 
   """
 
-pub fn write(solution: Solution, turns: [Turn]) -> Text {
+pub fn write(solution: Solution, game: Game) -> Text {
+  require not game.turns.is_empty()
+  proved require solution.garden == game.garden
+
+  // Each turn of the match is judged once, in order, and in the garden where it was played.
+  claim before judge(used, turn) {
+    used.garden == game.garden and game.turns.get(judge.calls.size) == turn
+  }
+
+  claim judge.calls.size == game.turns.size
+
+  write_turns(solution, game.turns)
+}
+
+fn write_turns(solution: Solution, turns: [Turn]) -> Text {
   require not turns.is_empty()
 
   start = standing(solution.leader(turns[0].before))

@@ -1,5 +1,4 @@
 import ./bidding { Purses }
-import ./game { Game }
 import ./garden { Garden }
 import ./layouts { Layout }
 
@@ -27,7 +26,7 @@ fn review_of(script: [(Int, Int, Move)]) -> Text {
     _ = game.steer(sale.winner, move)
   }
 
-  write(solution, game.turns).trim_prefix(heading)
+  write(solution, game).trim_prefix(heading)
 }
 
 test "each bid that gives up a forced win is decisive, and the review gives the right ones" {
@@ -71,7 +70,7 @@ test "a position that neither side can force is called open" {
         sale = bidding.settle(before.purses, bids)
         move = solution.garden.moves(spot, sale.winner)[0]
         to = solution.garden.destination(spot, sale.winner, move) else panic("the move is legal")
-        text = write(solution, [
+        text = write_turns(solution, [
           Turn { before, bids, move, after: Position { spot: to, purses: sale.purses } },
         ])
         expect text.contains("(start)             open\n")

@@ -27,6 +27,9 @@ fn News.tell_both(edit self, text: Str) {
 }
 
 pub type Room { layout: Layout, game: Game, eagle: Occupant, lion: Occupant }
+  // The match is played in the garden that it's announced and reviewed in.
+  claim @game.garden == @layout.garden()
+  claim every method except [occupant] { @layout == old @layout }
 
 fn Room.occupant(self, side: Side) -> edit Occupant {
   match side {
@@ -42,8 +45,16 @@ pub fn Room.people(self) -> List<(Side, Int)> {
 
 pub fn Room.is_over(self) -> Bool { @game.winner() is not none }
 
+// Both sides' news has the review of this game, by the solution of the garden that it's in.
+spec fn Room.is_reviewed_in(self, news: News) -> Bool {
+  text = review.write(@layout.solution(), @game)
+  news.eagle.contains(text) and news.lion.contains(text)
+}
+
 // Starts a match in which `first` plays `side`, and has the feather.
 pub fn open(layout: Layout, side: Side, first: Occupant, second: Occupant) -> (Room, News) {
+  claim result.0.layout == layout
+
   (eagle, lion) = if side == :eagle { (first, second) } else { (second, first) }
   var room = Room { layout, game: Game(layout.garden(), side), eagle, lion }, news = News {}
   for viewer in Side.all {
@@ -65,6 +76,8 @@ pub fn Room.look(self, viewer: Side) -> Text {
 }
 
 pub fn Room.act(edit self, side: Side, action: Action) -> News {
+  claim if @is_over() and not (old self).is_over() { @is_reviewed_in(result) }
+
   var news = News {}
   @apply(side, action, edit news) catch refusal {
     news.to(side).add("{narration.excuse(refusal)}\n{narration.prompt(@game, side)}")
@@ -77,6 +90,8 @@ pub fn Room.act(edit self, side: Side, action: Action) -> News {
 
 // A bid that was made before its player left still stands.
 pub fn Room.hand_to_server(edit self, side: Side) -> News {
+  claim if @is_over() and not (old self).is_over() { @is_reviewed_in(result) }
+
   var news = News {}
   @occupant(side) = :server(:gentle)
   news.to(side.other()).add("The {side.name} has left, and the gentle server takes that seat.\n")
@@ -85,6 +100,9 @@ pub fn Room.hand_to_server(edit self, side: Side) -> News {
 }
 
 fn Room.apply(edit self, side: Side, action: Action, edit news: News) {
+  // The step that reaches food ends both sides' news with the review of this very game.
+  claim if succeeds and @is_over() { @is_reviewed_in(news) }
+
   match action {
     :bid(amount) => {
       @game.bid(side, amount)
@@ -99,7 +117,7 @@ fn Room.apply(edit self, side: Side, action: Action, edit news: News) {
       news.tell_both(narration.step(turn))
       if @game.winner() is some(winner) {
         for viewer in Side.all { news.to(viewer).add(narration.ending(@game, winner, viewer)) }
-        news.tell_both(review.write(@layout.solution(), @game.turns))
+        news.tell_both(review.write(@layout.solution(), @game))
       } else {
         for viewer in Side.all { news.to(viewer).add(narration.board(@game, viewer)) }
       }
@@ -110,6 +128,10 @@ fn Room.apply(edit self, side: Side, action: Action, edit news: News) {
 // Lets the server play until the match is over or it's a person's turn, and then prompts both
 // sides.
 fn Room.carry_on(edit self, edit news: News) {
+  claim if @is_over() and (not (old self).is_over() or (old self).is_reviewed_in(old news)) {
+    @is_reviewed_in(news)
+  }
+
   while Side.all.filter_map(side => @server_action(side)).first() is some((side, action)) {
     @apply(side, action, edit news) catch _ { panic("the server only plays by the rules") }
   }

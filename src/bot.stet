@@ -1,5 +1,5 @@
 // How the server plays a seat. It's given a position and never a Game, so it can't see a sealed
-// bid.
+// bid. Room.carry_on's claims say that the server plays just what it answers.
 import ./bidding { Purses, Sale, Side, Tokens, total_tokens }
 import ./garden { Move }
 import ./solver { Position, Solution, bid_forces, can_force, sale_forces }

@@ -6,8 +6,16 @@ import cli
 import net
 import tasks
 import server/listener
+import ./bot
+import ./game { Game }
 import ./lobby { Shared }
+import ./room { Room }
 import ./talk
+
+// Every bid and move goes through a function whose claims say whose it may be.
+claim never uses Game.bid except [Room.act, Room.carry_on]
+claim never uses Game.steer except [Room.act, Room.carry_on]
+claim never uses bot.choose_bid except [Room.carry_on]
 
 data Options is cli.Cli {
   listen: net.Address,  // where players connect

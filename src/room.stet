@@ -51,6 +51,28 @@ spec fn Room.is_reviewed_in(self, news: News) -> Bool {
   news.eagle.contains(text) and news.lion.contains(text)
 }
 
+// The server has the seat, and the bid is what the bot answered when it was given the garden and
+// the position. Those are public, so no sealed bid has a say in it.
+spec fn is_bots_bid(seat: Occupant, game: Game, side: Side, amount: Int) -> Bool {
+  last bot.choose_bid(solution, skill, bidder, position) returned chosen
+    and chosen == amount
+    and seat == :server(skill)
+    and bidder == side
+    and solution.garden == game.garden
+    and position == game.position
+}
+
+// The server has the seat, and the move is the bot's answer for this spot and these bids.
+spec fn is_bots_move(seat: Occupant, game: Game, side: Side, move: Move) -> Bool {
+  last bot.choose_move(solution, spot, sale) returned chosen
+    and chosen == move
+    and seat is :server(_)
+    and solution.garden == game.garden
+    and spot == game.position.spot
+    and game.stage(side) is :steering(_, settled)
+    and settled == sale
+}
+
 // Starts a match in which `first` plays `side`, and has the feather.
 pub fn open(layout: Layout, side: Side, first: Occupant, second: Occupant) -> (Room, News) {
   claim result.0.layout == layout
@@ -76,6 +98,17 @@ pub fn Room.look(self, viewer: Side) -> Text {
 }
 
 pub fn Room.act(edit self, side: Side, action: Action) -> News {
+  // It plays the action that it's given, for that side. Anything more is the server's own play.
+  claim before Game.bid(game, bidder, amount) {
+    (Game.bid never called and bidder == side and action == :bid(amount))
+      or is_bots_bid((old self).occupant(bidder), game, bidder, amount)
+  }
+
+  claim before Game.steer(game, mover, move) {
+    (Game.steer never called and mover == side and action == :steer(move))
+      or is_bots_move((old self).occupant(mover), game, mover, move)
+  }
+
   claim if @is_over() and not (old self).is_over() { @is_reviewed_in(result) }
 
   var news = News {}
@@ -128,11 +161,25 @@ fn Room.apply(edit self, side: Side, action: Action, edit news: News) {
 // Lets the server play until the match is over or it's a person's turn, and then prompts both
 // sides.
 fn Room.carry_on(edit self, edit news: News) {
+  claim before Game.bid(game, side, amount) {
+    is_bots_bid((old self).occupant(side), game, side, amount)
+  }
+
+  claim before Game.steer(game, side, move) {
+    is_bots_move((old self).occupant(side), game, side, move)
+  }
+
+  // The bot isn't asked again until its last answer has been bid, so nothing can pick among them.
+  claim before bot.choose_bid { bot.choose_bid.calls.size == Game.bid.calls.size }
+
   claim if @is_over() and (not (old self).is_over() or (old self).is_reviewed_in(old news)) {
     @is_reviewed_in(news)
   }
 
-  while Side.all.filter_map(side => @server_action(side)).first() is some((side, action)) {
+  while (@server_action(:eagle) else @server_action(:lion)) is some((side, action)) {
+    invariant @eagle == old @eagle and @lion == old @lion
+    invariant bot.choose_bid.calls.size == Game.bid.calls.size
+
     @apply(side, action, edit news) catch _ { panic("the server only plays by the rules") }
   }
 

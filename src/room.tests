@@ -1,3 +1,5 @@
+import clock { FakeRandom }
+
 const walk_left = Move { gait: :walk, way: :left }
 
 fn two_people() -> Room { open(:patio, :eagle, :person(1), :person(2)).0 }
@@ -67,4 +69,24 @@ test "the server plays either seat to the end, and the match is reviewed" {
 
   expect news.to(side).contains("You lose")
   expect news.to(side).contains("Turn 1, a decisive bid: the {side.name} bid 0")
+}
+
+// The server's bid when it takes a seat after the other side has sealed `sealed`.
+fn bid_after_takeover(layout: Layout, stayer: Side, sealed: Int, seed: u64) -> Int {
+  var room = open(layout, stayer, :person(1), :person(2)).0
+  _ = room.act(stayer, :bid(sealed))
+  with Random = FakeRandom { seed } { _ = room.hand_to_server(stayer.other()) }
+
+  bids = if room.game.stage(stayer) is :steering(bids, _) { bids } else { room.game.turns[0].bids }
+  bids.of(stayer.other())
+}
+
+test "a server that takes over a seat bids the same whatever the other side has sealed" {
+  (layout, stayer) = (each(Layout.all), each(Side.all))
+  for seed in 1..=5 {
+    blind = bid_after_takeover(layout, stayer, 0, u64(seed))
+    for sealed in 1..=20 {
+      expect bid_after_takeover(layout, stayer, sealed, u64(seed)) == blind
+    }
+  }
 }

@@ -1,5 +1,7 @@
 // A match and its two seats. It plays the server's seat, and works out what each side is told.
-import ./bidding { Side }
+part secrecy
+
+import ./bidding { Side, Tokens }
 import ./bot { Skill }
 import ./drawing
 import ./game { Game }
@@ -23,6 +25,8 @@ pub fn News.to(self, side: Side) -> edit Text {
 }
 
 fn News.tell_both(edit self, text: Str) {
+  claim @eagle == old @eagle + text and @lion == old @lion + text
+
   for side in Side.all { @to(side).add(text) }
 }
 
@@ -45,37 +49,10 @@ pub fn Room.people(self) -> List<(Side, Int)> {
 
 pub fn Room.is_over(self) -> Bool { @game.winner() is not none }
 
-// Both sides' news has the review of this game, by the solution of the garden that it's in.
-spec fn Room.is_reviewed_in(self, news: News) -> Bool {
-  text = review.write(@layout.solution(), @game)
-  news.eagle.contains(text) and news.lion.contains(text)
-}
-
-// The server has the seat, and the bid is what the bot answered when it was given the garden and
-// the position. Those are public, so no sealed bid has a say in it.
-spec fn is_bots_bid(seat: Occupant, game: Game, side: Side, amount: Int) -> Bool {
-  last bot.choose_bid(solution, skill, bidder, position) returned chosen
-    and chosen == amount
-    and seat == :server(skill)
-    and bidder == side
-    and solution.garden == game.garden
-    and position == game.position
-}
-
-// The server has the seat, and the move is the bot's answer for this spot and these bids.
-spec fn is_bots_move(seat: Occupant, game: Game, side: Side, move: Move) -> Bool {
-  last bot.choose_move(solution, spot, sale) returned chosen
-    and chosen == move
-    and seat is :server(_)
-    and solution.garden == game.garden
-    and spot == game.position.spot
-    and game.stage(side) is :steering(_, settled)
-    and settled == sale
-}
-
 // Starts a match in which `first` plays `side`, and has the feather.
 pub fn open(layout: Layout, side: Side, first: Occupant, second: Occupant) -> (Room, News) {
   claim result.0.layout == layout
+  claim every Room.carry_on(_, news) returned _ { result.1 == news }
 
   (eagle, lion) = if side == :eagle { (first, second) } else { (second, first) }
   var room = Room { layout, game: Game(layout.garden(), side), eagle, lion }, news = News {}
@@ -111,6 +88,18 @@ pub fn Room.act(edit self, side: Side, action: Action) -> News {
 
   claim if @is_over() and not (old self).is_over() { @is_reviewed_in(result) }
 
+  // A person who is yet to bid hears that the other side has, and not how much.
+  claim if action is :bid(amount)
+      and (old self).awaits_bid_of(side.other())
+      and (old @game).stage(side) is :bidding(none, _)
+      and 0 <= amount <= old @game.position.purses.of(side) {
+    result.to(side.other())
+      == (old self).bid_notice(side) + narration.prompt(old @game, side.other())
+  }
+
+  // The server bids in carry_on, and nothing is added to the news after that.
+  claim every Room.carry_on(_, news) returned _ { result == news }
+
   var news = News {}
   @apply(side, action, edit news) catch refusal {
     news.to(side).add("{narration.excuse(refusal)}\n{narration.prompt(@game, side)}")
@@ -124,6 +113,7 @@ pub fn Room.act(edit self, side: Side, action: Action) -> News {
 // A bid that was made before its player left still stands.
 pub fn Room.hand_to_server(edit self, side: Side) -> News {
   claim if @is_over() and not (old self).is_over() { @is_reviewed_in(result) }
+  claim every Room.carry_on(_, news) returned _ { result == news }
 
   var news = News {}
   @occupant(side) = :server(:gentle)
@@ -136,13 +126,40 @@ fn Room.apply(edit self, side: Side, action: Action, edit news: News) {
   // The step that reaches food ends both sides' news with the review of this very game.
   claim if succeeds and @is_over() { @is_reviewed_in(news) }
 
+  // A refusal changes nothing, and neither side can bid for the other.
+  claim if fails { identical(self, old self) and news == old news }
+  claim if (old self).awaits_bid_of(side.other()) {
+    @awaits_bid_of(side.other()) and @game.position == old @game.position
+  }
+
+  // An amount is only told once both bids are in.
+  claim every viewer: Side {
+    if succeeds and action is :bid(_) {
+      if @game.stage(viewer) is :steering(bids, sale) {
+        news.to(viewer) == (old news).to(viewer) + narration.auction(bids, sale)
+      } else if viewer != side {
+        news.to(viewer) == (old news).to(viewer) + (old self).bid_notice(side)
+      } else {
+        news.to(viewer) == (old news).to(viewer)
+      }
+    }
+  }
+
+  claim every viewer: Side {
+    if succeeds and action is :steer(_) and not @is_over() {
+      @game.turns.last() is some(turn)
+        and news.to(viewer)
+          == (old news).to(viewer) + narration.step(turn) + narration.board(@game, viewer)
+    }
+  }
+
   match action {
     :bid(amount) => {
       @game.bid(side, amount)
       if @game.stage(side) is :steering(bids, sale) {
         news.tell_both(narration.auction(bids, sale))
-      } else if @occupant(side) is :person(_) {
-        news.to(side.other()).add("The {side.name} has bid.\n")
+      } else {
+        news.to(side.other()).add(@bid_notice(side))
       }
     }
     :steer(move) => {
@@ -156,6 +173,11 @@ fn Room.apply(edit self, side: Side, action: Action, edit news: News) {
       }
     }
   }
+}
+
+// The server bids the moment that it can, so its bids aren't announced.
+fn Room.bid_notice(self, side: Side) -> Text {
+  if @occupant(side) is :person(_) { "The {side.name} has bid.\n" } else { "" }
 }
 
 // Lets the server play until the match is over or it's a person's turn, and then prompts both
@@ -172,6 +194,24 @@ fn Room.carry_on(edit self, edit news: News) {
   // The bot isn't asked again until its last answer has been bid, so nothing can pick among them.
   claim before bot.choose_bid { bot.choose_bid.calls.size == Game.bid.calls.size }
 
+  // A person who was yet to bid is just asked again.
+  claim every viewer: Side {
+    if (old self).awaits_bid_of(viewer) {
+      news.to(viewer) == (old news).to(viewer) + narration.prompt(old @game, viewer)
+    }
+  }
+
+  claim if @game.turns.size == old @game.turns.size { @game.position == old @game.position }
+
+  // A person who has to bid next is told what the server did in the open, and nothing else.
+  claim every viewer: Side {
+    if @awaits_bid_of(viewer) {
+      news.to(viewer)
+        == (old news).to(viewer) + recap(old @game, @game, viewer) + narration.prompt(@game, viewer)
+    }
+  }
+
+  // If the server's step ends the match, that's reviewed too.
   claim if @is_over() and (not (old self).is_over() or (old self).is_reviewed_in(old news)) {
     @is_reviewed_in(news)
   }
@@ -179,11 +219,40 @@ fn Room.carry_on(edit self, edit news: News) {
   while (@server_action(:eagle) else @server_action(:lion)) is some((side, action)) {
     invariant @eagle == old @eagle and @lion == old @lion
     invariant bot.choose_bid.calls.size == Game.bid.calls.size
+    invariant (old @game.turns).is_prefix_of(@game.turns)
+    invariant if @game.turns.size == old @game.turns.size { @game.position == old @game.position }
+    invariant every viewer: Side {
+      if (old self).awaits_bid_of(viewer) {
+        @awaits_bid_of(viewer)
+          and @game.turns == old @game.turns
+          and @game.position == old @game.position
+      }
+    }
+
+    invariant if @game.turns.size == old @game.turns.size
+        and (old @game).stage(:eagle) is not :bidding(_, _) {
+      identical(@game, old @game)
+    }
+
+    invariant every viewer: Side {
+      if @occupant(viewer) is :person(_)
+          and not @is_over()
+          and @game.turns.size > old @game.turns.size {
+        @awaits_bid_of(viewer)
+      }
+    }
+
+    invariant every viewer: Side {
+      if @occupant(viewer) is :person(_) and not @is_over() {
+        news.to(viewer) == (old news).to(viewer) + recap(old @game, @game, viewer)
+      }
+    }
 
     @apply(side, action, edit news) catch _ { panic("the server only plays by the rules") }
   }
 
-  for side in Side.all { news.to(side).add(narration.prompt(@game, side)) }
+  news.eagle.add(narration.prompt(@game, :eagle))
+  news.lion.add(narration.prompt(@game, :lion))
 }
 
 fn Room.server_action(self, side: Side) -> (Side, Action)? {
@@ -195,4 +264,53 @@ fn Room.server_action(self, side: Side) -> (Side, Action)? {
       (side, :steer(bot.choose_move(solution, @game.position.spot, sale)))
     :bidding(some(_), _) | :steering(_, _) | :over(_) => none
   }
+}
+
+// Only claims and proofs use the rest of this file.
+
+// A person has that seat, and is yet to bid in this turn.
+fn Room.awaits_bid_of(self, side: Side) -> Bool {
+  @occupant(side) is :person(_) and @game.stage(side) is :bidding(none, _)
+}
+
+// What `viewer` is told when the server's play takes the match from `was` to `now`: any bids that
+// came to light, and then any step, with the next board.
+fn recap(was: Game, now: Game, viewer: Side) -> Text {
+  is_revealed = was.stage(viewer) is :bidding(_, _)
+  if now.turns.get(was.turns.size) is some(turn) {
+    bids: Text = if is_revealed { narration.auction(turn.bids, turn.sale()) } else { "" }
+    bids + narration.step(turn) + narration.board(now, viewer)
+  } else if is_revealed and now.stage(viewer) is :steering(bids, sale) {
+    narration.auction(bids, sale)
+  } else {
+    ""
+  }
+}
+
+// Both sides' news has the review of this game, by the solution of the garden that it's in.
+spec fn Room.is_reviewed_in(self, news: News) -> Bool {
+  text = review.write(@layout.solution(), @game)
+  news.eagle.contains(text) and news.lion.contains(text)
+}
+
+// The server has the seat, and the bid is what the bot answered when it was given the garden and
+// the position. Those are public, so no sealed bid has a say in it.
+spec fn is_bots_bid(seat: Occupant, game: Game, side: Side, amount: Int) -> Bool {
+  last bot.choose_bid(solution, skill, bidder, position) returned chosen
+    and chosen == amount
+    and seat == :server(skill)
+    and bidder == side
+    and solution.garden == game.garden
+    and position == game.position
+}
+
+// The server has the seat, and the move is the bot's answer for this spot and these bids.
+spec fn is_bots_move(seat: Occupant, game: Game, side: Side, move: Move) -> Bool {
+  last bot.choose_move(solution, spot, sale) returned chosen
+    and chosen == move
+    and seat is :server(_)
+    and solution.garden == game.garden
+    and spot == game.position.spot
+    and game.stage(side) is :steering(_, settled)
+    and settled == sale
 }

@@ -1,6 +1,7 @@
 // A match and its two seats. It plays the server's seat, and works out what each side is told.
 part secrecy
 
+import cost
 import ./bidding { Side, Tokens }
 import ./bot { Skill }
 import ./drawing
@@ -35,6 +36,11 @@ pub type Room { layout: Layout, game: Game, eagle: Occupant, lion: Occupant }
   claim @game.garden == @layout.garden()
   claim every method except [occupant] { @layout == old @layout }
 
+  // A seat only changes hands when its player goes.
+  claim every method except [occupant, hand_to_server] {
+    @eagle == old @eagle and @lion == old @lion
+  }
+
 fn Room.occupant(self, side: Side) -> edit Occupant {
   match side {
     :eagle => @eagle
@@ -44,6 +50,8 @@ fn Room.occupant(self, side: Side) -> edit Occupant {
 
 // The id of each person who has a seat, with their side.
 pub fn Room.people(self) -> List<(Side, Int)> {
+  claim every person: (Side, Int) { result.has(person) == @seats(person.0, person.1) }
+
   Side.all.filter_map(side => if @occupant(side) is :person(id) { (side, id) } else { none })
 }
 
@@ -52,6 +60,8 @@ pub fn Room.is_over(self) -> Bool { @game.winner() is not none }
 // Starts a match in which `first` plays `side`, and has the feather.
 pub fn open(layout: Layout, side: Side, first: Occupant, second: Occupant) -> (Room, News) {
   claim result.0.layout == layout
+  claim result.0.occupant(side) == first and result.0.occupant(side.other()) == second
+  claim result.0.is_unstuck()
   claim every Room.carry_on(_, news) returned _ { result.1 == news }
 
   (eagle, lion) = if side == :eagle { (first, second) } else { (second, first) }
@@ -86,6 +96,7 @@ pub fn Room.act(edit self, side: Side, action: Action) -> News {
       or is_bots_move((old self).occupant(mover), game, mover, move)
   }
 
+  claim if (old self).is_unstuck() { @is_unstuck() }
   claim if @is_over() and not (old self).is_over() { @is_reviewed_in(result) }
 
   // A person who is yet to bid hears that the other side has, and not how much.
@@ -112,6 +123,9 @@ pub fn Room.act(edit self, side: Side, action: Action) -> News {
 
 // A bid that was made before its player left still stands.
 pub fn Room.hand_to_server(edit self, side: Side) -> News {
+  claim @occupant(side) == :server(:gentle)
+  claim @occupant(side.other()) == (old self).occupant(side.other())
+  claim @is_unstuck()
   claim if @is_over() and not (old self).is_over() { @is_reviewed_in(result) }
   claim every Room.carry_on(_, news) returned _ { result == news }
 
@@ -183,6 +197,12 @@ fn Room.bid_notice(self, side: Side) -> Text {
 // Lets the server play until the match is over or it's a person's turn, and then prompts both
 // sides.
 fn Room.carry_on(edit self, edit news: News) {
+  // The server's play comes to an end, is never refused, and leaves nobody waiting for it.
+  claim terminates
+  claim cost.wait_time() <= 0s
+  claim Room.apply never failed
+  claim @is_unstuck()
+
   claim before Game.bid(game, side, amount) {
     is_bots_bid((old self).occupant(side), game, side, amount)
   }
@@ -217,6 +237,7 @@ fn Room.carry_on(edit self, edit news: News) {
   }
 
   while (@server_action(:eagle) else @server_action(:lion)) is some((side, action)) {
+    decreases (@game.garden.spots.size - @game.position.spot, bids_owed(@game))
     invariant @eagle == old @eagle and @lion == old @lion
     invariant bot.choose_bid.calls.size == Game.bid.calls.size
     invariant (old @game.turns).is_prefix_of(@game.turns)
@@ -268,6 +289,18 @@ fn Room.server_action(self, side: Side) -> (Side, Action)? {
 
 // Only claims and proofs use the rest of this file.
 
+pub spec fn Room.seats(self, side: Side, id: Int) -> Bool { @occupant(side) == :person(id) }
+
+// The match is over, or a person who is seated can take it further, by a bid or a move.
+pub spec fn Room.is_unstuck(self) -> Bool {
+  @is_over() or any side in Side.all {
+    @awaits_bid_of(side)
+      or (@occupant(side) is :person(_)
+        and @game.stage(side) is :steering(_, sale)
+        and sale.winner == side)
+  }
+}
+
 // A person has that seat, and is yet to bid in this turn.
 fn Room.awaits_bid_of(self, side: Side) -> Bool {
   @occupant(side) is :person(_) and @game.stage(side) is :bidding(none, _)
@@ -313,4 +346,8 @@ spec fn is_bots_move(seat: Occupant, game: Game, side: Side, move: Move) -> Bool
     and spot == game.position.spot
     and game.stage(side) is :steering(_, settled)
     and settled == sale
+}
+
+spec fn bids_owed(game: Game) -> Int {
+  Side.all.count(side => game.stage(side) is :bidding(none, _))
 }

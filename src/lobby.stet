@@ -43,6 +43,43 @@ pub type Lobby {
   last_player: Int = 0,
   last_table: Int = 0,
 }
+  // A player is playing for a side exactly when that room has them in that seat.
+  claim every id: Int {
+    if place_in(@players, id) is some(:playing(table, side)) {
+      @rooms.get(table) is some(at) and at.seats(side, id)
+    }
+  }
+  claim every table: Int {
+    every side: Side {
+      every id: Int {
+        if @rooms.get(table) is some(at) and at.seats(side, id) {
+          place_in(@players, id) == :playing(table, side)
+        }
+      }
+    }
+  }
+
+  // An offer's host is still there, and its table has no match.
+  claim every table: Int {
+    if @offers.get(table) is some(offer) {
+      place_in(@players, offer.host) == :hosting(table) and not @rooms.has(table)
+    }
+  }
+
+  // No number is given out twice.
+  claim every id: Int {
+    if @players.has(id) { id <= @last_player }
+  }
+  claim every table: Int {
+    if @offers.has(table) or @rooms.has(table) { table <= @last_table }
+  }
+
+  // No match is waiting for the server.
+  claim every table: Int {
+    if @rooms.get(table) is some(at) { at.is_unstuck() }
+  }
+
+spec fn place_in(players: Table<Int, Player>, id: Int) -> Place? { players.get(id)?.place }
 
 fn Lobby.visit_tables(edit self, edit visitor: Visitor) {
   @players.visit(edit visitor)
@@ -54,12 +91,18 @@ pub fn new() -> SharedState<Lobby> { shared_state.new(Lobby {}, Lobby.visit_tabl
 
 // Returns the new player's id.
 pub fn Lobby.arrive(edit self) -> Int {
+  claim not (old @players).has(result) and place_in(@players, result) == :standing
+
   @last_player += 1
   @players.put(@last_player, Player {})
   @last_player
 }
 
 pub fn Lobby.depart(edit self, edit tx: Tx, id: Int) {
+  // No seat or offer is left in their name, since those belong to players who are here.
+  claim not @players.has(id)
+  claim before Lobby.vacate(_, _, leaver) { leaver == id }
+
   @vacate(edit tx, id)
   @players.remove(id)
 }
@@ -71,6 +114,14 @@ pub fn Lobby.take_output(edit self, id: Int) -> Text {
 }
 
 pub fn Lobby.handle(edit self, edit tx: Tx, id: Int, request: Request) {
+  // A player only acts and looks from their own seat, and a request is played once, as it was made.
+  claim before Room.act(at, side, action) {
+    at.seats(side, id) and request == :act(action) and Room.act never called
+  }
+
+  claim before Room.look(at, side) { at.seats(side, id) and request == :look }
+  claim before Lobby.vacate(_, _, leaver) { leaver == id and request == :leave }
+
   match (request, @players.at(id).place) {
     (:play(side, layout, skill), :standing) => {
       @last_table += 1
@@ -98,6 +149,8 @@ pub fn Lobby.handle(edit self, edit tx: Tx, id: Int, request: Request) {
 }
 
 fn Lobby.host(edit self, edit tx: Tx, offer: Offer) {
+  proved require place_in(@players, offer.host) == :standing
+
   @last_table += 1
   @offers.put(@last_table, offer)
   @players.at_to_edit(offer.host).place = :hosting(@last_table)
@@ -108,6 +161,8 @@ fn waiting_at(table: Int) -> Text { "Waiting for another player to type 'join {t
 
 // The host chose the side and the garden, so the one who joins gets the feather.
 fn Lobby.join(edit self, edit tx: Tx, id: Int, table: Int) {
+  proved require place_in(@players, id) == :standing
+
   offer = @offers.get(table) else return @tell(
     edit tx,
     id,
@@ -134,23 +189,72 @@ fn Lobby.list_offers(self) -> Text {
 }
 
 fn Lobby.start(edit self, edit tx: Tx, table: Int, take opened: (Room, News)) {
+  proved require table <= @last_table and not @offers.has(table) and not @rooms.has(table)
+  proved require opened.0.is_unstuck()
+  proved require every side: Side {
+    every id: Int {
+      if opened.0.seats(side, id) {
+        not opened.0.seats(side.other(), id)
+          and (place_in(@players, id) == :standing or place_in(@players, id) == :hosting(table))
+      }
+    }
+  }
+
   (match_room, news) = opened
   @rooms.put(table, match_room)
-  for (side, id) in match_room.people() { @players.at_to_edit(id).place = :playing(table, side) }
+  people = match_room.people()
+  for done, (side, id) in people {
+    invariant every person in people[..done] {
+      place_in(@players, person.1) == :playing(table, person.0)
+    }
+
+    invariant every anyone: Int {
+      place_in(@players, anyone) == place_in(old @players, anyone) or any seat in Side.all {
+        match_room.seats(seat, anyone) and place_in(@players, anyone) == :playing(table, seat)
+      }
+    }
+
+    @players.at_to_edit(id).place = :playing(table, side)
+  }
+
   @publish(edit tx, table, news)
 }
 
 // Gives each person at a table their side's news, and clears the table if the match is over.
 fn Lobby.publish(edit self, edit tx: Tx, table: Int, news: News) {
+  claim every id: Int {
+    if place_in(old @players, id) == :standing { place_in(@players, id) == :standing }
+  }
+
   people = @rooms.at(table).people()
-  for (side, id) in people { @tell(edit tx, id, news.to(side)) }
+  for (side, id) in people {
+    invariant identical(self, Lobby { ..old self, players: @players })
+    invariant every anyone: Int { place_in(@players, anyone) == place_in(old @players, anyone) }
+
+    @tell(edit tx, id, news.to(side))
+  }
+
   if @rooms.at(table).is_over() {
-    for (_, id) in people { @players.at_to_edit(id).place = :standing }
+    for done, (_, id) in people {
+      invariant every person in people[..done] { place_in(@players, person.1) == :standing }
+      invariant every anyone: Int {
+        place_in(@players, anyone) == place_in(old @players, anyone)
+          or (place_in(@players, anyone) == :standing
+            and place_in(old @players, anyone) is some(:playing(at, _))
+            and at == table)
+      }
+
+      @players.at_to_edit(id).place = :standing
+    }
+
     @rooms.remove(table)
   }
 }
 
 fn Lobby.vacate(edit self, edit tx: Tx, id: Int) {
+  claim place_in(@players, id) == :standing
+  claim before Room.hand_to_server(at, side) { at.seats(side, id) }
+
   match replace(edit @players.at_to_edit(id).place, :standing) {
     :standing => {}
     :hosting(table) => @offers.remove(table)
@@ -163,6 +267,9 @@ fn Lobby.vacate(edit self, edit tx: Tx, id: Int) {
 }
 
 fn Lobby.tell(edit self, edit tx: Tx, id: Int, text: Str) {
+  claim identical(self, Lobby { ..old self, players: @players })
+  claim every anyone: Int { place_in(@players, anyone) == place_in(old @players, anyone) }
+
   @players.at_to_edit(id).outbox.add(text)
   tx.wake_all(bell(id))
 }

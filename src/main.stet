@@ -8,7 +8,7 @@ import tasks
 import server/listener
 import ./bot
 import ./game { Game }
-import ./lobby { Shared }
+import ./lobby { Lobby, Shared }
 import ./room { Room }
 import ./talk
 
@@ -19,6 +19,11 @@ claim never uses bot.choose_bid except [Room.carry_on]
 
 // A sealed bid can only be read through `stage`, and secrecy.stet covers these ways to it.
 claim never uses Game.stage except [room.open, Room.look, Room.act, Room.hand_to_server]
+
+// A seat is only used by way of the lobby, whose claims say that it's the player's own.
+claim never uses Room.act except [Lobby.handle]
+claim never uses Room.look except [Lobby.handle]
+claim never uses Room.hand_to_server except [Lobby.vacate]
 
 data Options is cli.Cli {
   listen: net.Address,  // where players connect

@@ -81,6 +81,33 @@ pub type Lobby {
 
 spec fn place_in(players: Table<Int, Player>, id: Int) -> Place? { players.get(id)?.place }
 
+spec fn outbox_in(players: Table<Int, Player>, id: Int) -> [u8] {
+  if players.get(id) is some(player) { player.outbox.bytes } else { [] }
+}
+
+// Each player at the table has been given their own side's news, and nobody has been given more.
+spec fn is_delivered(
+  news: News,
+  table: Int,
+  was: Table<Int, Player>,
+  now: Table<Int, Player>,
+) -> Bool {
+  every id: Int {
+    if place_in(was, id) is some(:playing(at, side)) and at == table {
+      outbox_in(now, id) == outbox_in(was, id) + news.to(side).bytes
+    } else {
+      outbox_in(now, id) == outbox_in(was, id)
+    }
+  }
+}
+
+// One player has been given `text`, and nobody has been given more.
+spec fn is_told(id: Int, text: Str, was: Table<Int, Player>, now: Table<Int, Player>) -> Bool {
+  outbox_in(now, id) == outbox_in(was, id) + text.bytes and every other: Int {
+    other == id or outbox_in(now, other) == outbox_in(was, other)
+  }
+}
+
 fn Lobby.visit_tables(edit self, edit visitor: Visitor) {
   @players.visit(edit visitor)
   @offers.visit(edit visitor)
@@ -110,6 +137,8 @@ pub fn Lobby.depart(edit self, edit tx: Tx, id: Int) {
 pub fn Lobby.has_output(self, id: Int) -> Bool { not @players.at(id).outbox.is_empty() }
 
 pub fn Lobby.take_output(edit self, id: Int) -> Text {
+  claim result.bytes == outbox_in(old @players, id) and outbox_in(@players, id).is_empty()
+
   replace(edit @players.at_to_edit(id).outbox, "")
 }
 
@@ -121,6 +150,13 @@ pub fn Lobby.handle(edit self, edit tx: Tx, id: Int, request: Request) {
 
   claim before Room.look(at, side) { at.seats(side, id) and request == :look }
   claim before Lobby.vacate(_, _, leaver) { leaver == id and request == :leave }
+
+  // What the room answers goes to those that it's meant for, and to nobody else.
+  claim every Room.look(_, _) returned view { is_told(id, view, old @players, @players) }
+  claim every Room.act(_, _, _) returned news {
+    place_in(old @players, id) is some(:playing(table, _))
+      and is_delivered(news, table, old @players, @players)
+  }
 
   match (request, @players.at(id).place) {
     (:play(side, layout, skill), :standing) => {
@@ -222,12 +258,22 @@ fn Lobby.start(edit self, edit tx: Tx, table: Int, take opened: (Room, News)) {
 
 // Gives each person at a table their side's news, and clears the table if the match is over.
 fn Lobby.publish(edit self, edit tx: Tx, table: Int, news: News) {
+  claim is_delivered(news, table, old @players, @players)
   claim every id: Int {
     if place_in(old @players, id) == :standing { place_in(@players, id) == :standing }
   }
 
   people = @rooms.at(table).people()
-  for (side, id) in people {
+  for done, (side, id) in people {
+    invariant every person in people[..done] {
+      outbox_in(@players, person.1) == outbox_in(old @players, person.1) + news.to(person.0).bytes
+    }
+
+    invariant every anyone: Int {
+      people[..done].any(person => person.1 == anyone)
+        or outbox_in(@players, anyone) == outbox_in(old @players, anyone)
+    }
+
     invariant identical(self, Lobby { ..old self, players: @players })
     invariant every anyone: Int { place_in(@players, anyone) == place_in(old @players, anyone) }
 
@@ -236,6 +282,7 @@ fn Lobby.publish(edit self, edit tx: Tx, table: Int, news: News) {
 
   if @rooms.at(table).is_over() {
     for done, (_, id) in people {
+      invariant is_delivered(news, table, old @players, @players)
       invariant every person in people[..done] { place_in(@players, person.1) == :standing }
       invariant every anyone: Int {
         place_in(@players, anyone) == place_in(old @players, anyone)
@@ -254,6 +301,11 @@ fn Lobby.publish(edit self, edit tx: Tx, table: Int, news: News) {
 fn Lobby.vacate(edit self, edit tx: Tx, id: Int) {
   claim place_in(@players, id) == :standing
   claim before Room.hand_to_server(at, side) { at.seats(side, id) }
+  claim before Lobby.publish(_, _, table, news) {
+    place_in(old @players, id) is some(:playing(own, _))
+      and table == own
+      and last Room.hand_to_server returned news
+  }
 
   match replace(edit @players.at_to_edit(id).place, :standing) {
     :standing => {}
@@ -267,6 +319,7 @@ fn Lobby.vacate(edit self, edit tx: Tx, id: Int) {
 }
 
 fn Lobby.tell(edit self, edit tx: Tx, id: Int, text: Str) {
+  claim is_told(id, text, old @players, @players)
   claim identical(self, Lobby { ..old self, players: @players })
   claim every anyone: Int { place_in(@players, anyone) == place_in(old @players, anyone) }
 

@@ -51,6 +51,9 @@ fn Room.occupant(self, side: Side) -> edit Occupant {
 // The id of each person who has a seat, with their side.
 pub fn Room.people(self) -> List<(Side, Int)> {
   claim every person: (Side, Int) { result.has(person) == @seats(person.0, person.1) }
+  claim every later in 0..result.size {
+    every earlier in 0..later { result[earlier].0 != result[later].0 }
+  }
 
   Side.all.filter_map(side => if @occupant(side) is :person(id) { (side, id) } else { none })
 }

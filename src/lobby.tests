@@ -1,4 +1,8 @@
+import random
+import ./command
 import ./garden { Move }
+import ./model { Model }
+import ./referee
 
 type Who = Int where 0 <= it <= 2
 type SmallBid = Int where -1 <= it <= 21
@@ -89,4 +93,96 @@ test "a long list of tables shows those that have waited longest" {
 
   expect state.list_offers().starts_with("Type 'join 1' to be the eagle in the maze.\n")
   expect state.list_offers().ends_with("'join 20' to be the eagle in the maze.\nAnd 3 more.\n")
+}
+
+// Who a match is against. One who `leaves` does so after a few answers, at any point of a turn.
+type Rival = stays | leaves | gentle | fierce
+
+// A lobby with one match in it, and all that each of the two players has been sent.
+type Sitting { lobby: Lobby = Lobby {}, sent: List<Text> = ["", ""] }
+
+// Players 0 and 1 have the ids 1 and 2. Player 0 takes `side`, and has the feather.
+fn Sitting.new(layout: Layout, side: Side, rival: Rival) -> Sitting {
+  var sitting = Sitting {}
+  for _ in 0..2 { _ = sitting.lobby.arrive() }
+  if rival is :gentle | :fierce {
+    sitting.say(0, "play {side.name} {layout.name} {rival.name}")
+  } else {
+    sitting.say(1, "host {side.other().name} {layout.name}")
+    sitting.say(0, "join 1")
+  }
+
+  sitting
+}
+
+fn Sitting.say(edit self, player: Int, line: Str) {
+  some(:request(request)) = command.parse(line) else panic("that isn't a request: {line}")
+  var tx = Tx.for_test()
+  @lobby.handle(edit tx, player + 1, request)
+  for index in 0..2 { @sent[index].add(@lobby.take_output(index + 1)) }
+  expect_consistent(@lobby)
+}
+
+fn Sitting.question(self, player: Int) -> Str? {
+  (try @sent[player].lines().last()).strip_suffix("?")
+}
+
+// The most that a player may bid, if they're being asked to.
+fn Sitting.purse(self, player: Int) -> Int? {
+  (try (try @question(player)).strip_prefix("Your bid, 0 to ")).to_int()
+}
+
+// Has a player who's being asked something answer at random. Returns who, and what they typed.
+fn Sitting.answer(edit self, edit rng: random.Rng) -> (Int, Text) {
+  asked = [0, 1].filter(player => @question(player) is not none)
+  player = copy rng.choice(asked) else panic("nobody is being asked anything")
+  line: Text = if @purse(player) is some(purse) {
+    // Small bids make for ties, and for a lead that changes hands.
+    "{rng.below(1 + min(purse, if rng.below(4) == 0 { 40 } else { 6 }))}"
+  } else {
+    moves = (@question(player) else "").trim_prefix("Your move: ").split(',').list()
+    moves[rng.below(moves.size)].trim()
+  }
+
+  @say(player, line)
+  (player, line)
+}
+
+fn Sitting.is_over(self) -> Bool { @lobby.rooms.is_empty() }
+
+test "all that a player is sent in a match agrees with a plain model of that garden" {
+  layout = each(Layout.all)
+  var model = Model(layout.picture), rng = random.new(1)
+  for round in 0..120 {
+    (side, rival) = (Side.all[round % 2], Rival.all[round / 2 % 4])
+    var sitting = Sitting(layout, side, rival), typed: List<List<Text>> = [[], []]
+    leaves_after = if rival == :leaves { rng.below(6) } else { -1 }
+    while not sitting.is_over() {
+      if typed[0].size + typed[1].size == leaves_after
+          and sitting.lobby.rooms.at(1).people().size == 2 {
+        sitting.say(1, "leave")
+      } else {
+        (player, line) = sitting.answer(edit rng)
+        typed[player].push(line)
+      }
+    }
+
+    for player in 0..if rival == :stays { 2 } else { 1 } {
+      own = if player == 0 { side } else { side.other() }
+      expect sitting.sent[player].contains("The match is in the {layout.name}, ")
+      turns = referee.check_match(edit model, sitting.sent[player], own.name, side.name)
+      expect choices_in(turns, own) == typed[player]
+    }
+  }
+}
+
+// What a side must have typed, for these to be the turns that were played.
+fn choices_in(turns: [referee.Played], side: Side) -> List<Text> {
+  var choices = List<Text>()
+  for turn in turns {
+    choices.push("{if side == :eagle { turn.eagle_bid } else { turn.lion_bid }}")
+    if turn.step.told.starts_with(side.name) { choices.push(turn.step.typed) }
+  }
+
+  choices
 }

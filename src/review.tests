@@ -1,6 +1,8 @@
 import ./bidding { Purses }
 import ./garden { Garden }
 import ./layouts { Layout }
+import ./model { Model, State }
+import ./referee { Played }
 
 const left = Move { gait: :walk, way: :left }
 const right = Move { gait: :walk, way: :right }
@@ -83,6 +85,72 @@ test "a position that neither side can force is called open" {
   }
 
   expect seen > 0
+}
+
+fn all_positions(garden: Garden) -> List<Position> {
+  var positions = List<Position>()
+  for spot in 0..garden.spots.size {
+    for eagle in 0..=bidding.total_tokens {
+      for feather in Side.all {
+        positions.push(Position { spot, purses: Purses { eagle, feather } })
+      }
+    }
+  }
+
+  positions
+}
+
+// Checks the review of each move that could follow these bids, and returns those reviews.
+fn check_each_move(edit model: Model, solution: Solution, before: Position, bids: Bids) -> Text {
+  place = solution.garden.spots[before.spot]
+  state = State {
+    row: place.row,
+    column: place.column,
+    eagle: before.purses.eagle,
+    feather: before.purses.feather.name,
+  }
+
+  (mover, paid) = state.auction(bids.eagle, bids.lion)
+  sale = bidding.settle(before.purses, bids)
+  var reviews = ""
+  for index, move in solution.garden.moves(before.spot, sale.winner) {
+    spot = solution.garden.destination(before.spot, sale.winner, move) else panic("it's legal")
+    text = write_turns(solution, [
+      Turn { before, bids, move, after: Position { spot, purses: sale.purses } },
+    ])
+    step = copy model.options(mover, paid)[index]
+    referee.check_review(edit model, text, [
+      Played { before: state, eagle_bid: bids.eagle, lion_bid: bids.lion, step },
+    ])
+    reviews.add(text)
+  }
+
+  reviews
+}
+
+// Random matches hardly ever come this way.
+test "each turn from an open position, or that could end in one, is reviewed as the model says" {
+  solution = Layout.maze.solution()
+  garden = solution.garden
+  open = all_positions(garden).filter(position => solution.leader(position) is none)
+  var model = Model(Layout.maze.picture), reviews = ""
+  for before in all_positions(garden) {
+    for eagle in 0..=before.purses.of(:eagle) {
+      for lion in 0..=before.purses.of(:lion) {
+        sale = bidding.settle(before.purses, Bids { eagle, lion })
+        could_end_open = open.any(
+          after => after.purses == sale.purses
+            and garden.moves(before.spot, sale.winner)
+              .any(move => garden.destination(before.spot, sale.winner, move) == after.spot)
+        )
+        if could_end_open or open.has(before) {
+          reviews.add(check_each_move(edit model, solution, before, Bids { eagle, lion }))
+        }
+      }
+    }
+  }
+
+  expect reviews.contains("which left it open.") and reviews.contains("It had been open.")
 }
 
 expect ranges([4]) == "4"

@@ -78,6 +78,27 @@ pub fn Garden.destination(self, at: Size, side: Side, move: Move) -> Size? {
     @spots[first.to].link(move.way) == Link { to, is_hedge: false }
   }
 
+  // Only the eagle flies, and only the lion pounces.
+  claim if result is not none {
+    move.gait != if side == :eagle { :pounce } else { :fly }
+  }
+
+  // Short of food, each side has every move that the map allows it, and it ends where it should.
+  claim if @spots[at].food is none and @spots[at].link(move.way) is some(first) {
+    match move.gait {
+      :walk => result == if first.is_hedge { none } else { first.to }
+      :fly => result == if side == :eagle and first.is_hedge { first.to } else { none }
+      :pounce => if side == :lion
+          and not first.is_hedge
+          and @spots[first.to].link(move.way) is some(second)
+          and not second.is_hedge {
+        result == second.to
+      } else {
+        result is none
+      }
+    }
+  }
+
   spot = @spots[at]
   if spot.food is not none { return none }
   match (move.gait, side) {
@@ -96,6 +117,9 @@ pub fn Garden.moves(self, at: Size, side: Side) -> List<Move> {
 
   // The griffin is never stuck short of food, whoever steers.
   claim result.is_empty() == (@spots[at].food is not none)
+  claim every move: Move {
+    result.has(move) == (@destination(at, side, move) is not none)
+  }
 
   all_moves.filter(move => @destination(at, side, move) is not none)
 }

@@ -169,6 +169,64 @@ test "the server takes over from a player who goes, and their bid stands" with s
   })
 }
 
+test "the one who stays can finish, wherever in a turn the other is cut off" with scenarios {
+  // Bob goes before the bids, after Ann's, when it's his move, or when it's hers.
+  bids: List<(Text, Text)> =
+    each([], [("ann", "3")], [("ann", "3"), ("bob", "4")], [("ann", "4"), ("bob", "3")])
+  how = each("hang up", "half a line", "long line")
+  with_server(() => {
+    seat_ann_and_bob()
+    for (who, bid) in bids { _ = say(who, bid) }
+    _ = receive("ann")
+    match how {
+      "hang up" => close("bob")
+      "long line" => _ = say("bob", "x".repeat(300))
+      else => {
+        _ = send("bob", "wal")
+        wait(11m)
+      }
+    }
+
+    message = receive("ann")
+    expect message.starts_with("The lion has left, and the gentle server takes that seat.\n")
+    expect play_to_the_end("ann", message, 3).contains("The griffin eats")
+  })
+}
+
+test "a bid isn't lost if the other player goes at the same moment" with scenarios {
+  with_server(() => {
+    seat_ann_and_bob()
+    lines = [("ann", "7"), ("bob", "quit")]
+    replies = simulate(only: [], () => tasks.map(lines, ((who, line)) => say(who, line)))
+    message = replies[0] + receive("ann")
+    expect message.count("The lion has left") == 1 and message.count("Bids: eagle 7, lion ") == 1
+    expect play_to_the_end("ann", message, 3).contains("The griffin eats")
+  })
+}
+
+test "both players can go at the same moment, and then play again" with scenarios {
+  with_server(() => {
+    seat_ann_and_bob()
+    _ = say("ann", "7")
+    replies = simulate(only: [], () => tasks.map(["ann", "bob"], who => say(who, "leave")))
+    for reply in replies { expect reply.ends_with("You leave the table.\n") }
+    for who in ["ann", "bob"] { expect say(who, "play").ends_with("Your bid, 0 to 20?\n") }
+  })
+}
+
+test "a player who comes back doesn't get the seat, or its news" with scenarios {
+  with_server(() => {
+    seat_ann_and_bob()
+    _ = say("bob", "6")
+    close("bob")
+    connect("bob")
+    expect say("bob", "join 1").starts_with("That table has no free seat.")
+    expect say("bob", "look").starts_with("You aren't in a match.")
+    expect say("ann", "2").contains("Bids: eagle 2, lion 6.")
+    expect receive("bob") == ""
+  })
+}
+
 test "a table closes when its host goes" with scenarios {
   with_server(() => {
     connect("bob")

@@ -5,7 +5,7 @@ import tasks
 import server/listener
 import ./command
 import ./guide
-import ./lobby { Shared }
+import ./lobby { Lobby, Shared }
 
 const max_line_size = 256
 
@@ -25,6 +25,10 @@ fn depart(id: Int) {
 }
 
 pub fn handle_connection(edit connection: listener.Connection) {
+  // A connection speaks for the player that it arrived as, and is only given that player's news.
+  claim before Lobby.handle(_, _, id, _) { Lobby.arrive returned id }
+  claim before Lobby.take_output(_, id) { Lobby.arrive returned id }
+
   guest = Guest { id: shared_state.change(Shared, (state, _) => state.arrive()) }
   connection.send(guide.welcome)
   loop {

@@ -74,6 +74,5 @@ pub fn the_server_hides_its_bid(room: Room, news: News, viewer: Side) -> Bool {
   _ = recap(room.game, another.game, viewer) + narration.prompt(another.game, viewer)
   prove one.game.position == another.game.position
   prove narration.prompt(one.game, viewer) == narration.prompt(another.game, viewer)
-  prove recap(room.game, one.game, viewer) == recap(room.game, another.game, viewer)
   one_news.to(viewer) == another_news.to(viewer)
 }

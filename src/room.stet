@@ -149,6 +149,19 @@ fn Room.apply(edit self, side: Side, action: Action, edit news: News) {
     @awaits_bid_of(side.other()) and @game.position == old @game.position
   }
 
+  // Why a side is refused during the bids depends only on its own bid and purse.
+  claim if (old @game).stage(side) is :bidding(own, _) {
+    match action {
+      :steer(_) => fails :not_steering
+      :bid(_) if own is not none => fails :already_bid
+      :bid(amount) => if 0 <= amount <= old @game.position.purses.of(side) {
+        succeeds
+      } else {
+        fails :cannot_afford
+      }
+    }
+  }
+
   // An amount is only told once both bids are in.
   claim every viewer: Side {
     if succeeds and action is :bid(_) {

@@ -236,6 +236,9 @@ fn Lobby.start(edit self, edit tx: Tx, table: Int, take opened: (Room, News)) {
     }
   }
 
+  claim before Lobby.publish(_, _, at, news) { at == table and news == opened.1 }
+  claim Lobby.publish called
+
   (match_room, news) = opened
   @rooms.put(table, match_room)
   people = match_room.people()
@@ -301,6 +304,7 @@ fn Lobby.publish(edit self, edit tx: Tx, table: Int, news: News) {
 fn Lobby.vacate(edit self, edit tx: Tx, id: Int) {
   claim place_in(@players, id) == :standing
   claim before Room.hand_to_server(at, side) { at.seats(side, id) }
+  claim after Room.hand_to_server returned _ { Lobby.publish called }
   claim before Lobby.publish(_, _, table, news) {
     place_in(old @players, id) is some(:playing(own, _))
       and table == own

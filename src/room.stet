@@ -36,9 +36,10 @@ pub type Room { layout: Layout, game: Game, eagle: Occupant, lion: Occupant }
   claim @game.garden == @layout.garden()
   claim every method except [occupant] { @layout == old @layout }
 
-  // A seat only changes hands when its player goes.
+  // A seat only changes hands when its player goes. Nothing but the game changes in play, so no
+  // copy of a sealed bid is kept outside it, where secrecy.stet wouldn't see it.
   claim every method except [occupant, hand_to_server] {
-    @eagle == old @eagle and @lion == old @lion
+    identical(self, Room { ..old self, game: @game })
   }
 
 fn Room.occupant(self, side: Side) -> edit Occupant {
@@ -254,7 +255,7 @@ fn Room.carry_on(edit self, edit news: News) {
 
   while (@server_action(:eagle) else @server_action(:lion)) is some((side, action)) {
     decreases (@game.garden.spots.size - @game.position.spot, bids_owed(@game))
-    invariant @eagle == old @eagle and @lion == old @lion
+    invariant identical(self, Room { ..old self, game: @game })
     invariant bot.choose_bid.calls.size == Game.bid.calls.size
     invariant (old @game.turns).is_prefix_of(@game.turns)
     invariant if @game.turns.size == old @game.turns.size { @game.position == old @game.position }

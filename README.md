@@ -37,16 +37,40 @@ In every garden, whoever starts with the feather can force a win, but only just.
 There are no accounts and no encryption, and nothing is saved. Anyone who can reach the port can play.
 
 ## What's proved
-- The purses always add up to 40, and nobody bids more than they have.
+**The auction and the moves**
+- The purses start even and always add up to 40, and nobody bids more than they have.
 - The higher bidder wins and pays exactly their bid. A tie goes to the feather's holder, and the feather changes hands then and only then.
-- Each side gets one bid a turn, and the bids that are settled are the ones that were made. Until you've bid, the state of the match that you can be shown is the same whatever the other side bid.
-- Only the winner of the bid moves. The lion never crosses a hedge, and the eagle never goes further than the next spot. No move leads back, and there's always a move until the griffin reaches food.
-- The review's verdict on a position is "won" for a side exactly when that side could force a win, and never for both. The bids and moves that it finds as advice are exactly those that would have kept the win.
-- The fierce server's choice of bid or move never gives up a forced win.
+- Each side gets one bid a turn, and the bids that are settled are the ones that were made.
+- Only the winner of the bid moves, and may make exactly the moves that the map allows their half. Only the eagle flies, and only the lion pounces. No move leads back, and there's always a move until the griffin reaches food.
+
+**Sealed bids**
+- Until you've bid, the words that your match has for you are the same whatever the other side bid. That holds in every garden and at every turn: when they bid, when you look, when either of you is refused, when they leave, and when the bid is the server's.
+- Each bid that the server makes is the one answer that its bot gave, knowing just the garden, its own seat and skill, and the position. That includes a server that takes over a seat after you've bid.
+
+These proofs say nothing of how long a reply takes, or of a panic. The first compares two worlds for each thing that can happen in a match, in src/secrecy.stet, so a new kind of event needs a case there.
+
+**The review**
+- The record of a match is an unbroken chain of legal turns in its garden, from the start to where the griffin is.
+- When a match ends, both sides' news has the review of that record, by that garden's solution. Each turn is judged once, in order.
+- The verdict on a position is "won" for a side exactly when that side could force a win, and never for both. The bids and moves that are found as advice are exactly those that would have kept the win.
+- The fierce server's bid or move never gives up a forced win.
+
+These stop at the verdicts. Putting them into words is only tested, and so is the table's "(start)" line.
+
+**Seats**
+- A connection's requests are made as its own player, who can only bid, move, look or leave from their own seat. A request is played at most once, as it was made, and the server only plays its own seats.
+- What a match has for a side is queued for the player in that seat, and for nobody else.
+- Every seat belongs to the server or to a player who's still in the lobby, and no match is ever left waiting for the server. Its play always comes to an end, and is never refused.
+
+These stop at the lobby. Noticing that a connection has ended, and writing a player's queue to their socket, are only tested.
 
 ## What's only tested
-- Reading the maps, and that the moves on offer are all that the map allows. The solver is compared with a plain version that reads the maps itself, in every position of every garden. Each garden's balance is tested too.
-- All the words that are sent: that the review prints its verdicts and advice faithfully, and that no message gives away a sealed bid.
-- Reading commands, seating players, keeping others out of a match, and the server taking over from a player who goes. That includes players who act at the same moment, and 200 matches at once on real sockets.
+- Reading the maps. The solver is compared with a plain version that reads the maps itself, in every position of every garden. Each garden's balance is tested too.
+- That the words are right. A referee follows 360 matches from nothing but what a player is sent, in every garden and against every kind of opponent. It checks the garden, the griffin's place, the purses, the moves on offer, the winner and each verdict and piece of advice against that plain version. It also checks the review of each turn that starts or could end in an open position.
+- That the lobby's own messages, such as the list of tables, don't give away a sealed bid. This is tried at every turn of 30 matches, with every possible bid.
+- Reading commands, opening the match that was asked for, and that a request gets an answer.
+- That a player who hangs up or is dropped loses their seat, at each point of a turn. The tests include players who act or go at the same moment, and 200 matches at once on real sockets.
+
+A peer that vanishes without closing its connection is left to TCP keepalive, which isn't tested. Its opponent can always `leave`.
 
 That a map's links only lead onward, and that it has no dead ends, is checked when the program is built.

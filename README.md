@@ -60,7 +60,7 @@ These stop at the verdicts. Putting them into words is only tested, and so is th
 **Seats**
 - A connection's requests are made as its own player, who can only bid, move, look or leave from their own seat. A request is played at most once, as it was made, and the server only plays its own seats.
 - What a match has for a side is queued for the player in that seat, and for nobody else.
-- Every seat belongs to the server or to a player who's still in the lobby, and no match is ever left waiting for the server. Its play always comes to an end, and is never refused.
+- Every seat belongs to the server or to a player who's still in the lobby, and no match is ever left waiting for the server. It makes only a bounded number of bids and moves in a row, and none is refused.
 
 These stop at the lobby. Noticing that a connection has ended, and writing a player's queue to their socket, are only tested.
 

@@ -1,7 +1,6 @@
 // A match and its two seats. It plays the server's seat, and works out what each side is told.
 part secrecy
 
-import cost
 import ./bidding { Side, Tokens }
 import ./bot { Skill }
 import ./drawing
@@ -214,9 +213,8 @@ fn Room.bid_notice(self, side: Side) -> Text {
 // Lets the server play until the match is over or it's a person's turn, and then prompts both
 // sides.
 fn Room.carry_on(edit self, edit news: News) {
-  // The server's play comes to an end, is never refused, and leaves nobody waiting for it.
-  claim terminates
-  claim cost.wait_time() <= 0s
+  // The server can't play on forever, is never refused, and leaves nobody waiting for it.
+  claim before Room.apply { Room.apply.calls.size < plays_left(old @game) }
   claim Room.apply never failed
   claim @is_unstuck()
 
@@ -254,7 +252,7 @@ fn Room.carry_on(edit self, edit news: News) {
   }
 
   while (@server_action(:eagle) else @server_action(:lion)) is some((side, action)) {
-    decreases (@game.garden.spots.size - @game.position.spot, bids_owed(@game))
+    invariant Room.apply.calls.size + plays_left(@game) <= plays_left(old @game)
     invariant identical(self, Room { ..old self, game: @game })
     invariant bot.choose_bid.calls.size == Game.bid.calls.size
     invariant (old @game.turns).is_prefix_of(@game.turns)
@@ -365,6 +363,8 @@ spec fn is_bots_move(seat: Occupant, game: Game, side: Side, move: Move) -> Bool
     and settled == sale
 }
 
-spec fn bids_owed(game: Game) -> Int {
-  Side.all.count(side => game.stage(side) is :bidding(none, _))
+// At most this many bids and moves are still to come, since each turn has three and leads onward.
+spec fn plays_left(game: Game) -> Int {
+  3 * (game.garden.spots.size - game.position.spot)
+    + Side.all.count(side => game.stage(side) is :bidding(none, _))
 }

@@ -4,16 +4,7 @@ import exec
 import net
 import settings
 import unix
-
-// Reads until what has arrived ends with one of `endings`, and returns all of it.
-fn read_until(client: net.Conn, endings: [Str]) -> Text {
-  var text = ""
-  while not endings.any(ending => text.ends_with(ending)) {
-    text.add((client.next() else panic("the server hung up after: {text}")).utf8_lossy())
-  }
-
-  text
-}
+import ./reading { read_until }
 
 const table_count = 200
 

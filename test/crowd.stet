@@ -27,7 +27,7 @@ fn flood(port: net.Port, burst: Str) {
   players = fill(port)
   if players.size < 8 * bystander_count { panic("only {players.size} players got in") }
   for flooder in players[bystander_count..] { flooder.add(burst.bytes) }
-  for _ in 0..40 {
+  for _ in 0..10 {
     _ = tasks.sleep(50ms)
     for bystander in players[..bystander_count] {
       bystander.add("look\n".bytes)
@@ -41,15 +41,23 @@ fn flood(port: net.Port, burst: Str) {
   }
 }
 
+// A run of blank lines, of typos, and of each command that can be repeated from a seat. The lines
+// are padded, so that input piles up as well as output.
+fn bursts() -> List<Text> {
+  lines = ["", "x", "help", "rules", "gardens", "tables", "look", "41", "wl", "leave\nplay maze"]
+  lines.map(line => "{line.pad_end(50)}\n".repeat(2000))
+}
+
 fn main() {
   program = Env.get("PROGRAM") else panic("PROGRAM isn't set")
   port = settings.port("PORT") else panic("PORT isn't set")
   command = exec.any_program(program, ["--listen", "127.0.0.1:{port}"])
   memory = exec.EnvVar { name: "STET_MEMORY", value: "24M" }
   start = exec.Start { output: :pipe, error: :inherit, settings: [memory] }
-  :started(server) = exec.start(command, start) else panic("the server didn't start")
-  if Exec.stream(server, :output)?.next() is none { panic("the server didn't start") }
-
-  flood(port, "gardens\n".repeat(3000))
-  _ = exec.stop(server, :term, 10s)
+  for burst in bursts() {
+    :started(server) = exec.start(command, start) else panic("the server didn't start")
+    if Exec.stream(server, :output)?.next() is none { panic("the server didn't start") }
+    flood(port, burst)
+    _ = exec.stop(server, :kill, 10s)
+  }
 }

@@ -14,6 +14,9 @@ pub const options: listener.Options = listener.Options {
   read_timeout: 10m,
   shutdown_timeout: 4s,
   files_per_connection: 0,
+  // The listener admits as many players as fit, so this has to be the most that one can hold. With
+  // a match in the maze and a full buffer of unread lines, that's about 110 KB.
+  memory_per_connection: 128 << 10,
   limits: tasks.Limits { cpu: :per_slice(10s), memory: 4 << 20 },
 }
 
@@ -33,6 +36,7 @@ pub fn handle_connection(edit connection: listener.Connection) {
   connection.send(guide.welcome)
   loop {
     connection.send(shared_state.change(Shared, (state, _) => state.take_output(guest.id)))
+    connection.flush()  // Otherwise the replies to a burst of lines would pile up in memory.
     connection.mark_idle()
     line = connection.read_line_or(
       max_line_size,

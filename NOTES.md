@@ -21,6 +21,7 @@
 - When a player leaves or disconnects, the gentle server takes the seat, and a bid that they'd made stands. The seat can't be taken back. A match with no people left is dropped.
 - The review is sent once, at the end, to those who are still seated. A bid or a step is "decisive" if it changed who could force a win, so a bad bid that went unpunished isn't mentioned.
 - There's no clock on a turn, and a player whose opponent stalls can `leave`. A connection is dropped after 10 minutes of silence only if it has never gone beyond `help`, `rules` and `gardens`, or has sent half a line.
+- A player whose network goes dead loses their seat after about three minutes. It can take twice that, if their opponent plays late in those three.
 - The server admits one player for each 256 KB of its memory limit, if it has the file descriptors, and tells any more that it's full.
 - `tables` lists the 20 that have waited longest. Any table can be joined by its number.
 - A line that isn't a command gets a hint, and one over 256 bytes ends the connection. Case doesn't matter.

@@ -70,7 +70,7 @@ These stop at the lobby. Noticing that a connection has ended, and writing a pla
 - That the lobby's own messages, such as the list of tables, don't give away a sealed bid. This is tried at every turn of 30 matches, with every possible bid.
 - Reading commands, opening the match that was asked for, and that a request gets an answer.
 - That a player who hangs up or is dropped loses their seat, at each point of a turn. The tests include players who act or go at the same moment, and 200 matches at once on real sockets.
-
-A peer that vanishes without closing its connection is left to TCP keepalive, which isn't tested. Its opponent can always `leave`.
+- That the same goes for a player whose network goes dead. That test, slow/vanish.py, needs Linux and takes over three minutes, so it's run by hand.
+- That nobody is dropped from a full server, whatever the other players flood it with.
 
 That a map's links only lead onward, and that it has no dead ends, is checked when the program is built.

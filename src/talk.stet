@@ -1,6 +1,7 @@
 // Handles one connection: it reads each line, and sends the reply.
 import net
 import shared_state
+import sockets { Sockets }
 import tasks
 import server/listener
 import ./command
@@ -8,6 +9,11 @@ import ./guide
 import ./lobby { Lobby, Shared }
 
 const max_line_size = 256
+
+// How long a player's machine may leave what it's sent unacknowledged. Keepalive allows an idle
+// connection as long, but doesn't probe one with news in flight, which Linux resends for 15
+// minutes.
+const max_outage = 190s
 
 pub const options: listener.Options = listener.Options {
   idle_timeout: 10m,
@@ -32,6 +38,9 @@ pub fn handle_connection(edit connection: listener.Connection) {
   claim before Lobby.handle(_, _, id, _) { Lobby.arrive returned id }
   claim before Lobby.take_output(_, id) { Lobby.arrive returned id }
 
+  // A Unix socket has no such option, and nor do some systems. Those keep their own limits.
+  _ = Sockets.set_option(connection.socket, :user_timeout, :time(max_outage))
+
   guest = Guest { id: shared_state.change(Shared, (state, _) => state.arrive()) }
   connection.send(guide.welcome)
   loop {
@@ -52,8 +61,8 @@ pub fn handle_connection(edit connection: listener.Connection) {
       some(:gardens) => connection.send(guide.gardens())
       some(:quit) => return connection.send("Goodbye.\n")
       some(:request(request)) => {
-        // A player may think, or wait for another, for any length of time. TCP keepalive drops a
-        // connection that has died.
+        // A player may think, or wait for another, for any length of time. A connection that has
+        // died is dropped after max_outage.
         connection.idle_timeout = forever
         shared_state.change(Shared, (state, tx) => state.handle(edit tx, guest.id, request))
       }

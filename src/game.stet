@@ -19,6 +19,14 @@ pub spec fn is_legal(garden: Garden, turn: Turn) -> Bool {
 
 type Phase = no_bids | one_bid(side: Side, amount: Tokens) | both_bids(Bids)
 
+spec fn Phase.bid_of(self, side: Side) -> Tokens? {
+  match self {
+    :no_bids => none
+    :one_bid(bidder, amount) => if bidder == side { amount } else { none }
+    :both_bids(bids) => bids.of(side)
+  }
+}
+
 // `position` is from the start of the turn, so the payment only shows in it after the move.
 pub type Game {
   pub readonly garden: Garden,
@@ -45,6 +53,13 @@ pub type Game {
 
   // The garden stays the same, and a turn that has been played is never rewritten.
   claim every method { @garden == old @garden and (old @turns).is_prefix_of(@turns) }
+
+  // A bid that has been made stands until the move that ends its turn.
+  claim every method except [steer] {
+    every side: Side {
+      if (old @phase).bid_of(side) is some(amount) { @phase.bid_of(side) == amount }
+    }
+  }
 
 pub fn Game.new(take garden: Garden, feather: Side) -> Game {
   claim result.garden == garden and result.turns.is_empty() and result.phase == :no_bids

@@ -17,6 +17,9 @@ claim never uses Game.bid except [Room.act, Room.carry_on]
 claim never uses Game.steer except [Room.act, Room.carry_on]
 claim never uses bot.choose_bid except [Room.carry_on]
 
+// A match can't be started over, which would take back its bids and turns.
+claim never uses Game.new except [room.open]
+
 // A sealed bid can only be read through `stage`, and secrecy.stet covers these ways to it.
 claim never uses Game.stage except [room.open, Room.look, Room.act, Room.hand_to_server]
 

@@ -4,6 +4,10 @@
 - **What is a pounce?** The spec doesn't say. Here it's two paths in a straight line in one step, over whatever lies between, even food. It can't cross a hedge.
 - **May the feather's holder decline a tie?** Here they can't, and the winner of a bid has to move. So the feather can be a burden, and in a few positions neither side can force a win. The review calls those "open".
 - **What does "force a win" allow for?** Here it means winning for certain, even against someone who guesses every bid. A good chance doesn't count.
+- **Should a turn have a clock?** Here it has none. So a player who is losing can stall for good, and their opponent can only `leave`, with no win and no review. With a clock, the server would take the staller's seat.
+- **Should a player who does nothing keep their place?** Here they do, once they've typed as much as `tables`. So twenty absent hosts hide every later table from the list, and idle connections can fill the server. A time limit outside a match would end both, but hosts couldn't wait as long as they like.
+- **Should a table be private?** Here anyone can take the seat that a host meant for a friend. The other way is a code that the host passes on.
+- **Should the review mention a bad bid that went unpunished?** Here it doesn't, so a player who took a risk and won is told that the match was won all the way.
 
 ## Rules that must always hold
 1. The two purses always add up to the same number of tokens, and nobody bids more than they have.

@@ -37,17 +37,19 @@ In every garden, whoever starts with the feather can force a win, but only just.
 There are no accounts and no encryption, and nothing is saved. Anyone who can reach the port can play.
 
 ## What's proved
+The proofs don't rule out a panic, or running out of memory. Either would end a player's connection.
+
 **The auction and the moves**
 - The purses start even and always add up to 40, and nobody bids more than they have.
 - The higher bidder wins and pays exactly their bid. A tie goes to the feather's holder, and the feather changes hands then and only then.
-- Each side gets one bid a turn, and the bids that are settled are the ones that were made.
+- Each side gets one bid a turn, and the bids that are settled are the ones that were made. A bid stands even if its player leaves.
 - Only the winner of the bid moves, and may make exactly the moves that the map allows their half. Only the eagle flies, and only the lion pounces. No move leads back, and there's always a move until the griffin reaches food.
 
 **Sealed bids**
 - Until you've bid, the words that your match has for you are the same whatever the other side bid. That holds in every garden and at every turn: when they bid, when you look, when either of you is refused, when they leave, and when the bid is the server's.
 - Each bid that the server makes is the one answer that its bot gave, knowing just the garden, its own seat and skill, and the position. That includes a server that takes over a seat after you've bid.
 
-These proofs say nothing of how long a reply takes, or of a panic. The first compares two worlds for each thing that can happen in a match, in src/secrecy.stet, so a new kind of event needs a case there.
+These proofs say nothing of how long a reply takes. The first compares two worlds for each thing that can happen in a match, in src/secrecy.stet, so a new kind of event needs a case there.
 
 **The review**
 - The record of a match is an unbroken chain of legal turns in its garden, from the start to where the griffin is.
@@ -55,7 +57,7 @@ These proofs say nothing of how long a reply takes, or of a panic. The first com
 - The verdict on a position is "won" for a side exactly when that side could force a win, and never for both. The bids and moves that are found as advice are exactly those that would have kept the win.
 - The fierce server's bid or move never gives up a forced win.
 
-These stop at the verdicts. Putting them into words is only tested, and so is the table's "(start)" line.
+These stop at the verdicts. Picking out the decisive bids and steps is only tested, and so are the wording and the table's "(start)" line.
 
 **Seats**
 - A connection's requests are made as its own player, who can only bid, move, look or leave from their own seat. A request is played at most once, as it was made, and the server only plays its own seats.
@@ -71,6 +73,6 @@ These stop at the lobby. Noticing that a connection has ended, and writing a pla
 - Reading commands, opening the match that was asked for, and that a request gets an answer.
 - That a player who hangs up or is dropped loses their seat, at each point of a turn. The tests include players who act or go at the same moment, and 200 matches at once on real sockets.
 - That the same goes for a player whose network goes dead. That test, slow/vanish.py, needs Linux and takes over three minutes, so it's run by hand.
-- That nobody is dropped from a full server, whatever the other players flood it with.
+- That nobody is dropped from a full server with little memory, while most of its players flood it with lines and read no replies.
 
 That a map's links only lead onward, and that it has no dead ends, is checked when the program is built.

@@ -86,6 +86,18 @@ test "a player may think for as long as they like, and may leave" with scenarios
   })
 }
 
+test "a bid below 0 is told so, and isn't called too much" with scenarios {
+  with_server(() => {
+    connect("ann")
+    _ = say("ann", "play")
+    for line in ["-1", "bid -7", "-99999999999999999999"] {
+      expect say("ann", line) == "You can't bid less than 0.\nYour bid, 0 to 20?\n"
+    }
+
+    expect say("ann", "21") == "You can't bid that much.\nYour bid, 0 to 20?\n"
+  })
+}
+
 // Ann hosts as the eagle, and Bob joins as the lion.
 fn seat_ann_and_bob() {
   connect("ann")

@@ -98,6 +98,11 @@ pub fn Game.bid(edit self, side: Side, amount: Int) fails Refusal {
   claim if fails { identical(self, old self) }
   claim identical(self, Game { ..old self, phase: @phase })
 
+  // The reason for a refusal is true.
+  claim if fails :match_over { @winner() is not none }
+  claim if fails :already_bid { @phase.bid_of(side) is not none }
+  claim if fails :cannot_afford { amount > @position.purses.of(side) }
+
   // The bids that are revealed are the ones that were made.
   claim if succeeds {
     if (old self).stage(side.other()) is :bidding(some(rival), _) {
@@ -133,6 +138,14 @@ pub fn Game.steer(edit self, side: Side, move: Move) -> Turn fails Refusal {
       and @garden.destination(old @position.spot, side, move) is not none)
   claim if fails { identical(self, old self) }
   claim @garden == old @garden
+
+  // The reason for a refusal is true.
+  claim if fails :match_over { @winner() is not none }
+  claim if fails :not_steering {
+    not (@stage(side) is :steering(_, sale) and sale.winner == side)
+  }
+
+  claim if fails :no_such_move { @garden.destination(@position.spot, side, move) is none }
 
   // The next turn starts where the move ends, with the bid paid, and the record says so.
   claim if succeeds {

@@ -151,6 +151,22 @@ fn Sitting.answer(edit self, edit rng: random.Rng) -> (Int, Text) {
 
 fn Sitting.is_over(self) -> Bool { @lobby.rooms.is_empty() }
 
+test "a bid of any size below 0 is told so, unless its player has already bid" (
+  digits: List<u64>,
+  has_bid: Bool,
+) {
+  var sitting = Sitting(:patio, :eagle, :stays)
+  if has_bid { sitting.say(0, "3") }
+  sitting.say(0, "{each("", "bid ")}-1{digits.first_items(3).map(part => "{part}").join("")}")
+  expect sitting.sent[0].ends_with(
+    if has_bid {
+      "You've already bid this turn.\nYou bid 3. Waiting for the lion.\n"
+    } else {
+      "You can't bid less than 0.\nYour bid, 0 to 20?\n"
+    }
+  )
+}
+
 test "all that a player is sent in a match agrees with a plain model of that garden" {
   layout = each(Layout.all)
   var model = Model(layout.picture), rng = random.new(1)

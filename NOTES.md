@@ -18,6 +18,7 @@
 - Tables are open to anyone, so a stranger can take a seat that was meant for a friend.
 - The player who joins a table starts with the feather, since the host chose the side and the garden.
 - The food that the griffin lands on decides the winner, whoever steered it there.
+- A bid below 0 is refused as that, unless its player has already bid, and is told so instead.
 - `play` and `host` default to the eagle and the orchard, and `play` to the gentle server.
 - The gentle server's bids are off by up to 4 tokens either way, but it moves as well as the fierce one.
 - When a player leaves or disconnects, the gentle server takes the seat, and a bid that they'd made stands. The seat can't be taken back. A match with no people left is dropped.

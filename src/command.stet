@@ -42,8 +42,8 @@ fn parse_request(words: [Str]) -> Request? {
     ["tables"] => :tables
     ["look"] => :look
     ["leave"] => :leave
-    ["bid", amount] => :act(:bid(try amount.to_int()))
-    [word] => if word.to_int() is some(amount) {
+    ["bid", amount] => :act(:bid(try parse_bid(amount)))
+    [word] => if parse_bid(word) is some(amount) {
       :act(:bid(amount))
     } else {
       :act(:steer(try move_with_initials(word)))
@@ -51,6 +51,14 @@ fn parse_request(words: [Str]) -> Request? {
     [gait, way] =>
       :act(:steer(Move { gait: try Gait.from_name(gait), way: try Way.from_name(way) }))
     else => none
+  }
+}
+
+// A number that's too far below 0 to fit is still a bid below 0, and is refused like any other.
+fn parse_bid(word: Str) -> Int? {
+  word.parse_int() catch reason {
+    if reason is :malformed or not word.starts_with("-") { return none }
+    Int.min_value()
   }
 }
 

@@ -4,6 +4,7 @@ expect parse("host maze lion") == :request(:host(:lion, :maze))
 expect parse(each("host fierce", "join", "join me")) is none
 expect parse(each("play lion eagle", "play desert", "bid", "bid five", "walk up", "xl")) is none
 expect parse(each("bid 7", "7")) == :request(:act(:bid(7)))
+expect parse(each("-", "-x", "-1.5", "--1", "-99999999999999999999x")) is none
 
 expect parse(each("pounce left", "pl"))
   == :request(:act(:steer(Move { gait: :pounce, way: :left })))

@@ -89,7 +89,13 @@ pub fn Game.winner(self) -> Side? { @garden.spots[@position.spot].food }
 // The spots that the griffin has stood on, ending with the one that it's on now.
 pub fn Game.trail(self) -> List<Size> { @turns.map(turn => turn.before.spot) + [@position.spot] }
 
-pub type Refusal = match_over | already_bid | cannot_afford | not_steering | no_such_move
+pub type Refusal =
+  | match_over
+  | already_bid
+  | below_zero
+  | cannot_afford
+  | not_steering
+  | no_such_move
 
 pub fn Game.bid(edit self, side: Side, amount: Int) fails Refusal {
   // Each side gets one bid a turn, of anything from nothing to its whole purse.
@@ -101,6 +107,7 @@ pub fn Game.bid(edit self, side: Side, amount: Int) fails Refusal {
   // The reason for a refusal is true.
   claim if fails :match_over { @winner() is not none }
   claim if fails :already_bid { @phase.bid_of(side) is not none }
+  claim if fails :below_zero { amount < 0 }
   claim if fails :cannot_afford { amount > @position.purses.of(side) }
 
   // The bids that are revealed are the ones that were made.
@@ -121,7 +128,8 @@ pub fn Game.bid(edit self, side: Side, amount: Int) fails Refusal {
     :one_bid(_, _) | :both_bids(_) => fail Refusal.already_bid
   }
 
-  if not (0 <= amount <= @position.purses.of(side)) { fail Refusal.cannot_afford }
+  if amount < 0 { fail Refusal.below_zero }
+  if amount > @position.purses.of(side) { fail Refusal.cannot_afford }
   @phase = if rival is some(sealed) {
     :both_bids(Bids.by(side, amount, sealed))
   } else {

@@ -20,7 +20,8 @@ test "a bid is sealed until both are in, and can't be changed" {
 
 test "a bid has to be within the purse" {
   var game = new_game()
-  expect game.bid(each(Side.all), each(-1, 21, Int.max_value())) fails :cannot_afford
+  expect game.bid(each(Side.all), each(21, Int.max_value())) fails :cannot_afford
+  expect game.bid(each(Side.all), each(-1, Int.min_value())) fails :below_zero
 }
 
 test "only the winner moves, and only as that half can" {

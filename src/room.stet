@@ -154,7 +154,8 @@ fn Room.apply(edit self, side: Side, action: Action, edit news: News) {
     match action {
       :steer(_) => fails :not_steering
       :bid(_) if own is not none => fails :already_bid
-      :bid(amount) => if 0 <= amount <= old @game.position.purses.of(side) {
+      :bid(amount) if amount < 0 => fails :below_zero
+      :bid(amount) => if amount <= old @game.position.purses.of(side) {
         succeeds
       } else {
         fails :cannot_afford

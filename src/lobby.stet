@@ -212,8 +212,10 @@ fn Lobby.join(edit self, edit tx: Tx, id: Int, table: Int) {
 fn Lobby.list_offers(self) -> Text {
   if @offers.is_empty() { return "Nobody is waiting. Type 'host' to open a table.\n" }
 
+  // The newest come first, so that hosts who have wandered off can't hide one who has just sat
+  // down.
   var text = ""
-  for table in @offers.keys().sorted().first_items(max_listed) {
+  for table in reverse @offers.keys().sorted().last_items(max_listed) {
     offer = @offers.at(table)
     text.add(
       "Type 'join {table}' to be the {offer.side.other().name} in the {offer.layout.name}.\n"

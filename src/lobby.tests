@@ -85,15 +85,15 @@ test "whatever three players do, each gets an answer, and nothing is left when t
   expect state.players.is_empty() and state.offers.is_empty() and state.rooms.is_empty()
 }
 
-test "a long list of tables shows those that have waited longest" {
+test "a long list of tables shows the newest" {
   var state = Lobby {}, tx = Tx.for_test()
   for _ in 0..23 {
     id = state.arrive()
     state.handle(edit tx, id, :host(:lion, :maze))
   }
 
-  expect state.list_offers().starts_with("Type 'join 1' to be the eagle in the maze.\n")
-  expect state.list_offers().ends_with("'join 20' to be the eagle in the maze.\nAnd 3 more.\n")
+  expect state.list_offers().starts_with("Type 'join 23' to be the eagle in the maze.\n")
+  expect state.list_offers().ends_with("'join 4' to be the eagle in the maze.\nAnd 3 more.\n")
 }
 
 // Who a match is against. One who `leaves` does so after a few answers, at any point of a turn.

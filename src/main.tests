@@ -251,6 +251,21 @@ test "a table closes when its host goes" with scenarios {
   })
 }
 
+test "a new table is listed first, and one that isn't listed can still be joined" with scenarios {
+  with_server(() => {
+    for i in 1..=21 { _ = say("host {i}", "host") }
+    var listed = ""
+    for table in reverse 2..=21 {
+      listed.add("Type 'join {table}' to be the lion in the orchard.\n")
+    }
+
+    connect("bob")
+    expect say("bob", "tables") == "{listed}And 1 more.\n"
+    expect say("bob", "join 1").ends_with("Your bid, 0 to 20?\n")
+    expect say("bob", "tables") == listed
+  })
+}
+
 test "a line that's too long ends the connection" with scenarios {
   with_server(() => {
     connect("ann")

@@ -75,12 +75,15 @@ test "a player can take either side against the server, and then play again" wit
   })
 }
 
-test "a player may think for as long as they like, and may leave" with scenarios {
+test "a player may think for most of an hour, time after time, and may leave" with scenarios {
   with_server(() => {
     connect("ann")
     opening = say("ann", "play")
-    wait(24h)
-    expect opening.ends_with(say("ann", "look"))
+    for _ in 0..25 {
+      wait(59m)
+      expect opening.ends_with(say("ann", "look"))
+    }
+
     expect say("ann", "leave") == "You leave the table.\n"
     expect say("ann", "look") == "You aren't in a match. Type 'play' to start one.\n"
   })
@@ -273,11 +276,79 @@ test "a line that's too long ends the connection" with scenarios {
   })
 }
 
-test "a client that never says anything is dropped" with scenarios {
+fn expect_dropped_as_quiet(player: Str) {
+  reply = write_bytes(player, "", 1s)
+  expect reply.bytes() == "You've been quiet for too long. Goodbye.\n"
+  expect reply.is_closed()
+}
+
+test "a client that never asks for anything, or sends half a line, gets 10 minutes" with scenarios {
+  text = each("", "help\n", "wal", "play\nwal", "host\nwal")
   with_server(() => {
     connect("ann")
-    wait(11m)
-    expect receive("ann") == "You've been quiet for too long. Goodbye.\n"
+    _ = send("ann", text)
+    wait(9m + 55s)
+    expect receive("ann") == ""
+    wait(5s)
+    expect_dropped_as_quiet("ann")
+  })
+}
+
+test "a player who is quiet for an hour is dropped, wherever they are" with scenarios {
+  line = each("tables", "host", "play")
+  with_server(() => {
+    connect("ann")
+    _ = say("ann", line)
+    wait(59m + 55s)
+    expect receive("ann") == ""
+    wait(5s)
+    expect_dropped_as_quiet("ann")
+  })
+}
+
+test "an absent host's table goes after an hour" with scenarios {
+  with_server(() => {
+    _ = say("ann", "host")
+    wait(59m)
+    expect say("bob", "tables").ends_with("Type 'join 1' to be the lion in the orchard.\n")
+    wait(1m)
+    expect_dropped_as_quiet("ann")
+    expect say("bob", "tables") == "Nobody is waiting. Type 'host' to open a table.\n"
+  })
+}
+
+test "the hour starts again when a player is sent a line" with scenarios {
+  with_server(() => {
+    _ = say("ann", "host")
+    wait(59m + 30s)
+    _ = say("bob", "join 1")
+    wait(90s)
+    expect say("ann", "5").ends_with("You bid 5. Waiting for the lion.\n")
+  })
+}
+
+test "the hour starts again when a player sends a line, even a blank one" with scenarios {
+  with_server(() => {
+    _ = say("ann", "host")
+    wait(50m)
+    expect say("ann", "") == ""
+    wait(59m)
+    expect receive("ann") == ""
+    wait(1m)
+    expect_dropped_as_quiet("ann")
+  })
+}
+
+test "the hour doesn't start again for a byte of a line that never ends" with scenarios {
+  with_server(() => {
+    _ = say("ann", "host")
+    for _ in 0..6 {
+      wait(9m)
+      expect send("ann", "x") == ""
+    }
+
+    wait(6m)
+    expect_dropped_as_quiet("ann")
   })
 }
 

@@ -10,6 +10,9 @@ import ./lobby { Lobby, Shared }
 
 const max_line_size = 256
 
+// How long a connection may go without sending a line or being sent one.
+const max_quiet = 1h
+
 // How long a player's machine may leave what it's sent unacknowledged. Keepalive allows an idle
 // connection as long, but doesn't probe one with news in flight, which Linux resends for 15
 // minutes.
@@ -47,10 +50,16 @@ pub fn handle_connection(edit connection: listener.Connection) {
     connection.send(shared_state.change(Shared, (state, _) => state.take_output(guest.id)))
     connection.flush()  // Otherwise the replies to a burst of lines would pile up in memory.
     connection.mark_idle()
-    line = connection.read_line_or(
-      max_line_size,
-      lobby.bell(guest.id),
-      () => shared_state.read(Shared, state => state.has_output(guest.id)),
+
+    // The listener's idle_timeout can't keep this limit, since it takes no account of what the
+    // player is sent, and starts again at each byte of an unfinished line.
+    line = tasks.limit_waits(
+      max_quiet,
+      () => connection.read_line_or(
+        max_line_size,
+        lobby.bell(guest.id),
+        () => shared_state.read(Shared, state => state.has_output(guest.id)),
+      ),
     ) else continue
     if line.trim().is_empty() { continue }
 
@@ -61,8 +70,8 @@ pub fn handle_connection(edit connection: listener.Connection) {
       some(:gardens) => connection.send(guide.gardens())
       some(:quit) => return connection.send("Goodbye.\n")
       some(:request(request)) => {
-        // A player may think, or wait for another, for any length of time. A connection that has
-        // died is dropped after max_outage.
+        // A player may think, or wait for another, for up to max_quiet. A connection that has died
+        // is dropped after max_outage.
         connection.idle_timeout = forever
         shared_state.change(Shared, (state, tx) => state.handle(edit tx, guest.id, request))
       }

@@ -2,6 +2,7 @@
 import ./bidding { total_tokens }
 import ./drawing
 import ./layouts { Layout }
+import ./room { time_allowed }
 
 pub const welcome = """
   HALF EAGLE, HALF LION
@@ -39,6 +40,9 @@ pub const rules = """
     walk     either half follows a path to the next spot
     fly      the eagle crosses a hedge to the next spot
     pounce   the lion leaps along two paths in a straight line, even over food
+
+  Against another player, there's a clock. You have {time_allowed / 1m} minutes for each bid and
+  each move, and if you run out of time, the server takes your seat.
 
   Afterward, the server reviews the bids that decided the match.
 

@@ -6,7 +6,7 @@ import tasks
 import ./bidding { Side }
 import ./bot { Skill }
 import ./layouts { Layout }
-import ./room { Action, News, Room }
+import ./room { Action, Departure, News, Room }
 
 pub shared port Shared = SharedState<Lobby>
 
@@ -128,9 +128,9 @@ pub fn Lobby.arrive(edit self) -> Int {
 pub fn Lobby.depart(edit self, edit tx: Tx, id: Int) {
   // No seat or offer is left in their name, since those belong to players who are here.
   claim not @players.has(id)
-  claim before Lobby.vacate(_, _, leaver) { leaver == id }
+  claim before Lobby.vacate(_, _, leaver, _) { leaver == id }
 
-  @vacate(edit tx, id)
+  @vacate(edit tx, id, :left)
   @players.remove(id)
 }
 
@@ -142,18 +142,18 @@ pub fn Lobby.take_output(edit self, id: Int) -> Text {
   replace(edit @players.at_to_edit(id).outbox, "")
 }
 
-pub fn Lobby.handle(edit self, edit tx: Tx, id: Int, request: Request) {
+pub fn Lobby.handle(edit self, edit tx: Tx, id: Int, request: Request, now: MonotonicTime) {
   // A player only acts and looks from their own seat, and a request is played once, as it was made.
-  claim before Room.act(at, side, action) {
+  claim before Room.act(at, side, action, _) {
     at.seats(side, id) and request == :act(action) and Room.act never called
   }
 
   claim before Room.look(at, side) { at.seats(side, id) and request == :look }
-  claim before Lobby.vacate(_, _, leaver) { leaver == id and request == :leave }
+  claim before Lobby.vacate(_, _, leaver, _) { leaver == id and request == :leave }
 
   // What the room answers goes to those that it's meant for, and to nobody else.
   claim every Room.look(_, _) returned view { is_told(id, view, old @players, @players) }
-  claim every Room.act(_, _, _) returned news {
+  claim every Room.act(_, _, _, _) returned news {
     place_in(old @players, id) is some(:playing(table, _))
       and is_delivered(news, table, old @players, @players)
   }
@@ -161,26 +161,53 @@ pub fn Lobby.handle(edit self, edit tx: Tx, id: Int, request: Request) {
   match (request, @players.at(id).place) {
     (:play(side, layout, skill), :standing) => {
       @last_table += 1
-      @start(edit tx, @last_table, room.open(layout, side, :person(id), :server(skill)))
+      @start(edit tx, @last_table, room.open(layout, side, :person(id), :server(skill), now))
     }
     (:host(side, layout), :standing) => @host(edit tx, Offer { host: id, side, layout })
-    (:join(table), :standing) => @join(edit tx, id, table)
+    (:join(table), :standing) => @join(edit tx, id, table, now)
     (:play(_, _, _) | :host(_, _) | :join(_), _) =>
       @tell(edit tx, id, "You're already at a table. Type 'leave' first.\n")
     (:tables, _) => @tell(edit tx, id, @list_offers())
 
     (:act(action), :playing(table, side)) => {
-      news = @rooms.at_to_edit(table).act(side, action)
+      news = @rooms.at_to_edit(table).act(side, action, now)
       @publish(edit tx, table, news)
     }
     (:look, :playing(table, side)) => @tell(edit tx, id, @rooms.at(table).look(side))
     (:act(_) | :look, :hosting(table)) => @tell(edit tx, id, waiting_at(table))
     (:leave, :hosting(_) | :playing(_, _)) => {
-      @vacate(edit tx, id)
+      @vacate(edit tx, id, :left)
       @tell(edit tx, id, "You leave the table.\n")
     }
     (:act(_) | :look | :leave, :standing) =>
       @tell(edit tx, id, "You aren't in a match. Type 'play' to start one.\n")
+  }
+}
+
+// When each table's clock will need checking, soonest first, up to the time `until`.
+pub fn Lobby.alarms_until(self, until: MonotonicTime) -> List<(MonotonicTime, Int)> {
+  var alarms = List<(MonotonicTime, Int)>()
+  @rooms.each((table, at) => {
+    for time in at.alarms() {
+      if time <= until { alarms.push((time, table)) }
+    }
+  })
+
+  alarms.sort()
+  alarms
+}
+
+// It's harmless to call this early, or for a table that has gone.
+pub fn Lobby.check_clock(edit self, edit tx: Tx, table: Int, now: MonotonicTime) {
+  overdue = (@rooms.get(table) else return).overdue(now)
+  for id in overdue {
+    @tell(edit tx, id, "You ran out of time, and leave the table.\n")
+  }
+
+  match overdue {
+    [] => {}
+    [id] => @vacate(edit tx, id, :out_of_time)
+    else => @clear(table)
   }
 }
 
@@ -196,7 +223,7 @@ fn Lobby.host(edit self, edit tx: Tx, offer: Offer) {
 fn waiting_at(table: Int) -> Text { "Waiting for another player to type 'join {table}'.\n" }
 
 // The host chose the side and the garden, so the one who joins gets the feather.
-fn Lobby.join(edit self, edit tx: Tx, id: Int, table: Int) {
+fn Lobby.join(edit self, edit tx: Tx, id: Int, table: Int, now: MonotonicTime) {
   proved require place_in(@players, id) == :standing
 
   offer = @offers.get(table) else return @tell(
@@ -204,7 +231,7 @@ fn Lobby.join(edit self, edit tx: Tx, id: Int, table: Int) {
     id,
     "That table has no free seat. Type 'tables' for those that do.\n",
   )
-  opened = room.open(offer.layout, offer.side.other(), :person(id), :person(offer.host))
+  opened = room.open(offer.layout, offer.side.other(), :person(id), :person(offer.host), now)
   @offers.remove(table)
   @start(edit tx, table, opened)
 }
@@ -285,27 +312,34 @@ fn Lobby.publish(edit self, edit tx: Tx, table: Int, news: News) {
     @tell(edit tx, id, news.to(side))
   }
 
-  if @rooms.at(table).is_over() {
-    for done, (_, id) in people {
-      invariant is_delivered(news, table, old @players, @players)
-      invariant every person in people[..done] { place_in(@players, person.1) == :standing }
-      invariant every anyone: Int {
-        place_in(@players, anyone) == place_in(old @players, anyone)
-          or (place_in(@players, anyone) == :standing
-            and place_in(old @players, anyone) is some(:playing(at, _))
-            and at == table)
-      }
-
-      @players.at_to_edit(id).place = :standing
-    }
-
-    @rooms.remove(table)
-  }
+  if @rooms.at(table).is_over() { @clear(table) }
 }
 
-fn Lobby.vacate(edit self, edit tx: Tx, id: Int) {
+// Drops a table's match, and leaves its players standing.
+fn Lobby.clear(edit self, table: Int) {
+  people = @rooms.at(table).people()
+  for done, (_, id) in people {
+    invariant every anyone: Int {
+      outbox_in(@players, anyone) == outbox_in(old @players, anyone)
+    }
+
+    invariant every person in people[..done] { place_in(@players, person.1) == :standing }
+    invariant every anyone: Int {
+      place_in(@players, anyone) == place_in(old @players, anyone)
+        or (place_in(@players, anyone) == :standing
+          and place_in(old @players, anyone) is some(:playing(at, _))
+          and at == table)
+    }
+
+    @players.at_to_edit(id).place = :standing
+  }
+
+  @rooms.remove(table)
+}
+
+fn Lobby.vacate(edit self, edit tx: Tx, id: Int, why: Departure) {
   claim place_in(@players, id) == :standing
-  claim before Room.hand_to_server(at, side) { at.seats(side, id) }
+  claim before Room.hand_to_server(at, side, _) { at.seats(side, id) }
   claim after Room.hand_to_server returned _ { Lobby.publish called }
   claim before Lobby.publish(_, _, table, news) {
     place_in(old @players, id) is some(:playing(own, _))
@@ -318,7 +352,7 @@ fn Lobby.vacate(edit self, edit tx: Tx, id: Int) {
     :hosting(table) => @offers.remove(table)
     :playing(table, side) => {
       if @rooms.at(table).people().size == 1 { return @rooms.remove(table) }
-      news = @rooms.at_to_edit(table).hand_to_server(side)
+      news = @rooms.at_to_edit(table).hand_to_server(side, why)
       @publish(edit tx, table, news)
     }
   }

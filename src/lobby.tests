@@ -5,6 +5,8 @@ import ./garden { Move }
 import ./model { Model }
 import ./referee
 
+const start = MonotonicTime.distant_past()
+
 type Who = Int where 0 <= it <= 2
 type SmallBid = Int where -1 <= it <= 21
 
@@ -74,7 +76,7 @@ test "whatever three players do, each gets an answer, and nothing is left when t
 
     for request in requests(state, step) {
       _ = state.take_output(ids[who])
-      state.handle(edit tx, ids[who], request)
+      state.handle(edit tx, ids[who], request, start)
       expect state.take_output(ids[who]).ends_with("\n")
     }
 
@@ -89,7 +91,7 @@ test "a long list of tables shows the newest" {
   var state = Lobby {}, tx = Tx.for_test()
   for _ in 0..23 {
     id = state.arrive()
-    state.handle(edit tx, id, :host(:lion, :maze))
+    state.handle(edit tx, id, :host(:lion, :maze), start)
   }
 
   expect state.list_offers().starts_with("Type 'join 23' to be the eagle in the maze.\n")
@@ -119,7 +121,7 @@ fn Sitting.new(layout: Layout, side: Side, rival: Rival) -> Sitting {
 fn Sitting.say(edit self, player: Int, line: Str) {
   some(:request(request)) = command.parse(line) else panic("that isn't a request: {line}")
   var tx = Tx.for_test()
-  @lobby.handle(edit tx, player + 1, request)
+  @lobby.handle(edit tx, player + 1, request, start)
   for index in 0..2 { @sent[index].add(@lobby.take_output(index + 1)) }
   expect_consistent(@lobby)
 }
@@ -218,7 +220,7 @@ fn overheard(sitting: Sitting, viewer: Int, amount: Int) -> Text {
   world.say(bidder, "0")
   onlooker = world.lobby.arrive()
   for request in [Request.look, :tables, :join(1), :act(:bid(0))] {
-    world.lobby.handle(edit tx, onlooker, request)
+    world.lobby.handle(edit tx, onlooker, request, start)
   }
 
   world.say(bidder, "leave")

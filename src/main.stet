@@ -11,6 +11,7 @@ import ./game { Game }
 import ./lobby { Lobby, Shared }
 import ./room { Room }
 import ./talk
+import ./timekeeper
 
 // Every bid and move goes through a function whose claims say whose it may be.
 claim never uses Game.bid except [Room.act, Room.carry_on]
@@ -21,7 +22,13 @@ claim never uses bot.choose_bid except [Room.carry_on]
 claim never uses Game.new except [room.open]
 
 // A sealed bid can only be read through `stage`, and secrecy.stet covers these ways to it.
-claim never uses Game.stage except [room.open, Room.look, Room.act, Room.hand_to_server]
+claim never uses Game.stage except [
+  room.open,
+  Room.look,
+  Room.act,
+  Room.hand_to_server,
+  Room.overdue,
+]
 
 // A seat is only used by way of the lobby, whose claims say that it's the player's own.
 claim never uses Room.act except [Lobby.handle]
@@ -43,6 +50,7 @@ fn main() {
       port => Console.line("listening on {address.line_with_port(port)}"),
       connection => talk.handle_connection(edit connection),
       talk.send_goodbye,
+      background: timekeeper.run,
     )
     if not has_listened { tasks.quit(1) }
   }

@@ -188,20 +188,27 @@ test "the one who stays can finish, wherever in a turn the other is cut off" wit
   // Bob goes before the bids, after Ann's, when it's his move, or when it's hers.
   bids: List<(Text, Text)> =
     each([], [("ann", "3")], [("ann", "3"), ("bob", "4")], [("ann", "4"), ("bob", "3")])
-  how = each("hang up", "half a line", "long line")
+  how = each("hang up", "long line")
   with_server(() => {
     seat_ann_and_bob()
     for (who, bid) in bids { _ = say(who, bid) }
     _ = receive("ann")
-    match how {
-      "hang up" => close("bob")
-      "long line" => _ = say("bob", "x".repeat(300))
-      else => {
-        _ = send("bob", "wal")
-        wait(11m)
-      }
-    }
+    if how == "hang up" { close("bob") } else { _ = say("bob", "x".repeat(300)) }
 
+    message = receive("ann")
+    expect message.starts_with("The lion has left, and the gentle server takes that seat.\n")
+    expect play_to_the_end("ann", message, 3).contains("The griffin eats")
+  })
+}
+
+test "the one who stays can finish, when the other is dropped for half a line" with scenarios {
+  has_bid = each(false, true)
+  with_server(() => {
+    _ = send("bob", "host lion patio\nwal")
+    wait(9m)
+    _ = say("ann", "join 1")
+    if has_bid { _ = say("ann", "3") }
+    wait(1m)
     message = receive("ann")
     expect message.starts_with("The lion has left, and the gentle server takes that seat.\n")
     expect play_to_the_end("ann", message, 3).contains("The griffin eats")
@@ -239,6 +246,144 @@ test "a player who comes back doesn't get the seat, or its news" with scenarios 
     expect say("bob", "look").starts_with("You aren't in a match.")
     expect say("ann", "2").contains("Bids: eagle 2, lion 6.")
     expect receive("bob") == ""
+  })
+}
+
+const opening_with_a_clock = """
+  The match is in the patio, against another player.
+  You have 2 minutes for each bid and each move.
+
+  """
+const out_of_time = "You ran out of time, and leave the table.\n"
+const takeover = "The lion ran out of time, and the gentle server takes that seat.\n"
+
+// The times in a match count from when Bob joins Ann's table.
+data Stopwatch { started_ms: Int }
+
+fn start_a_timed_match() -> Stopwatch {
+  connect("bob")
+  _ = say("ann", "host eagle patio")
+  watch = Stopwatch { started_ms: checkpoint().at }
+  expect say("bob", "join 1").starts_with(opening_with_a_clock)
+  expect receive("ann").starts_with(opening_with_a_clock)
+  watch
+}
+
+fn Stopwatch.time_until(self, time: Duration) -> Duration {
+  time - Duration.from_ms(checkpoint().at - @started_ms)
+}
+
+fn Stopwatch.wait_until(self, time: Duration) { wait(@time_until(time)) }
+
+// What a player is sent at that time, give or take 20 ms. They mustn't be sent anything before.
+fn Stopwatch.receive_at(self, time: Duration, player: Str) -> Text {
+  expect write_bytes(player, "", @time_until(time - 20ms)).bytes().utf8_lossy() == ""
+  write_bytes(player, "", 40ms).bytes().utf8_lossy()
+}
+
+test "the rules mention the clock" {
+  expect guide.rules.contains("You have 2 minutes for each bid and\neach move")
+}
+
+test "a player who doesn't bid loses the seat, and the other plays on with no clock"
+    with scenarios {
+  with_server(() => {
+    watch = start_a_timed_match()
+    watch.wait_until(10s)
+    _ = say("ann", "5")
+    watch.wait_until(1m)
+    for line in ["look", "hlep", "21"] { _ = say("bob", line) }
+
+    expect watch.receive_at(2m, "bob") == out_of_time
+    message = receive("ann")
+    expect message.starts_with("{takeover}Bids: eagle 5, lion ")
+    expect say("bob", "bid 3") == "You aren't in a match. Type 'play' to start one.\n"
+
+    wait(10m)
+    expect receive("ann") == ""
+    expect play_to_the_end("ann", message, 3).contains("The griffin eats")
+    expect receive("bob") == ""
+  })
+}
+
+// At 1:20 Bob wins the first turn's bids.
+fn let_bob_win_the_bid() -> Stopwatch {
+  watch = start_a_timed_match()
+  watch.wait_until(1m + 19s)
+  _ = say("ann", "0")
+  _ = receive("bob")
+  watch.wait_until(1m + 20s)
+  expect say("bob", "5").ends_with("Your move: walk left, pounce left?\n")
+  _ = receive("ann")
+  watch
+}
+
+test "each bid and each move has 2 minutes of its own" with scenarios {
+  with_server(() => {
+    watch = let_bob_win_the_bid()
+    watch.wait_until(3m + 19s)
+    expect say("bob", "walk left").starts_with("The lion walks left.\n")
+
+    watch.wait_until(5m + 18s)
+    expect say("ann", "1").ends_with("You bid 1. Waiting for the lion.\n")
+    expect say("bob", "2").contains("Bids: eagle 1, lion 2.")
+  })
+}
+
+test "a player who doesn't move loses the seat, whatever they send" with scenarios {
+  text = each("", "wal", "fly left\n")
+  with_server(() => {
+    watch = let_bob_win_the_bid()
+    for round in 1..12 {
+      watch.wait_until(1m + 20s + 10s * round)
+      _ = send("bob", text)
+    }
+
+    message = watch.receive_at(3m + 20s, "ann")
+    expect message.starts_with("{takeover}The lion ") and message.contains("\nTurn 2. ")
+    expect message.contains("Purses: eagle 25, lion 15. The lion has the feather.\n")
+    expect receive("bob") == out_of_time
+    expect play_to_the_end("ann", message, 3).contains("The griffin eats")
+  })
+}
+
+test "the clock runs for a player who has stopped reading" with scenarios {
+  with_server(() => {
+    watch = start_a_timed_match()
+    _ = say("ann", "5")
+    watch.wait_until(1m + 50s)
+    _ = write_bytes("bob", "gardens\n".repeat(500), 0s)
+    expect watch.receive_at(2m, "ann").starts_with(takeover)
+  })
+}
+
+test "if neither bids in time, the match is dropped" with scenarios {
+  with_server(() => {
+    watch = start_a_timed_match()
+    expect watch.receive_at(2m, "ann") == out_of_time
+    expect receive("bob") == out_of_time
+    expect say("ann", "tables") == "Nobody is waiting. Type 'host' to open a table.\n"
+    for who in ["ann", "bob"] { expect say(who, "play").ends_with("Your bid, 0 to 20?\n") }
+  })
+}
+
+test "the clock stops when a player leaves" with scenarios {
+  with_server(() => {
+    watch = start_a_timed_match()
+    watch.wait_until(1m)
+    _ = say("bob", "leave")
+    _ = receive("ann")
+    watch.wait_until(30m)
+    expect say("ann", "5").starts_with("Bids: eagle 5, lion ")
+    expect receive("bob") == ""
+  })
+}
+
+test "a match against the server has no clock" with scenarios {
+  with_server(() => {
+    expect not say("ann", "play").contains("minutes")
+    wait(30m)
+    expect say("ann", "5").starts_with("Bids: eagle 5, lion ")
   })
 }
 

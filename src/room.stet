@@ -1,5 +1,5 @@
 // A match and its two seats. It plays the server's seat, and works out what each side is told.
-part secrecy
+part secrecy, timing
 
 import ./bidding { Side, Tokens }
 import ./bot { Skill }
@@ -13,6 +13,12 @@ import ./review
 pub type Occupant = person(id: Int) | server(Skill)
 
 pub type Action = bid(Int) | steer(Move)
+
+// Why a person gave up their seat.
+pub table Departure | words: Str {
+  left              | "has left"
+  out_of_time       | "ran out of time"
+}
 
 // What each side has to be told.
 pub type News { eagle: Text = "", lion: Text = "" }
@@ -30,15 +36,15 @@ fn News.tell_both(edit self, text: Str) {
   for side in Side.all { @to(side).add(text) }
 }
 
-pub type Room { layout: Layout, game: Game, eagle: Occupant, lion: Occupant }
+pub type Room { layout: Layout, game: Game, eagle: Occupant, lion: Occupant, countdown: Countdown }
   // The match is played in the garden that it's announced and reviewed in.
   claim @game.garden == @layout.garden()
   claim every method except [occupant] { @layout == old @layout }
 
-  // A seat only changes hands when its player goes. Nothing but the game changes in play, so no
-  // copy of a sealed bid is kept outside it, where secrecy.stet wouldn't see it.
+  // A seat only changes hands when its player goes. Nothing but the game and the countdown changes
+  // in play, so no copy of a sealed bid is kept outside them, where secrecy.stet wouldn't see it.
   claim every method except [occupant, hand_to_server] {
-    identical(self, Room { ..old self, game: @game })
+    identical(self, Room { ..old self, game: @game, countdown: @countdown })
   }
 
 fn Room.occupant(self, side: Side) -> edit Occupant {
@@ -61,21 +67,34 @@ pub fn Room.people(self) -> List<(Side, Int)> {
 pub fn Room.is_over(self) -> Bool { @game.winner() is not none }
 
 // Starts a match in which `first` plays `side`, and has the feather.
-pub fn open(layout: Layout, side: Side, first: Occupant, second: Occupant) -> (Room, News) {
+pub fn open(
+  layout: Layout,
+  side: Side,
+  first: Occupant,
+  second: Occupant,
+  now: MonotonicTime,
+) -> (Room, News) {
   claim result.0.layout == layout
   claim result.0.occupant(side) == first and result.0.occupant(side.other()) == second
   claim result.0.is_unstuck()
   claim every Room.carry_on(_, news) returned _ { result.1 == news }
 
   (eagle, lion) = if side == :eagle { (first, second) } else { (second, first) }
-  var room = Room { layout, game: Game(layout.garden(), side), eagle, lion }, news = News {}
+  countdown = Countdown { started: now }
+  var room = Room { layout, game: Game(layout.garden(), side), eagle, lion, countdown }
+  var news = News {}
   for viewer in Side.all {
     rival = match room.occupant(viewer.other()) {
       :person(_) => "another player"
       :server(skill) => "the {skill.name} server"
     }
 
-    news.to(viewer).add("The match is in the {layout.name}, against {rival}.\n{drawing.legend}")
+    news.to(viewer).add("The match is in the {layout.name}, against {rival}.\n")
+    if room.is_timed() {
+      news.to(viewer).add("You have {time_allowed / 1m} minutes for each bid and each move.\n")
+    }
+
+    news.to(viewer).add(drawing.legend)
     news.to(viewer).add(narration.board(room.game, viewer))
   }
 
@@ -87,7 +106,7 @@ pub fn Room.look(self, viewer: Side) -> Text {
   narration.board(@game, viewer) + narration.prompt(@game, viewer)
 }
 
-pub fn Room.act(edit self, side: Side, action: Action) -> News {
+pub fn Room.act(edit self, side: Side, action: Action, now: MonotonicTime) -> News {
   // It plays the action that it's given, for that side. Anything more is the server's own play.
   claim before Game.bid(game, bidder, amount) {
     (Game.bid never called and bidder == side and action == :bid(amount))
@@ -120,12 +139,14 @@ pub fn Room.act(edit self, side: Side, action: Action) -> News {
     return news
   }
 
+  // After a turn's first bid the other is still due. After anything else, something new is.
+  if @game.stage(side) is not :bidding(some(_), _) { @countdown = Countdown { started: now } }
   @carry_on(edit news)
   news
 }
 
 // A bid that was made before its player left still stands.
-pub fn Room.hand_to_server(edit self, side: Side) -> News {
+pub fn Room.hand_to_server(edit self, side: Side, why: Departure) -> News {
   claim @occupant(side) == :server(:gentle)
   claim @occupant(side.other()) == (old self).occupant(side.other())
   claim @is_unstuck()
@@ -134,7 +155,7 @@ pub fn Room.hand_to_server(edit self, side: Side) -> News {
 
   var news = News {}
   @occupant(side) = :server(:gentle)
-  news.to(side.other()).add("The {side.name} has left, and the gentle server takes that seat.\n")
+  news.to(side.other()).add("The {side.name} {why.words}, and the gentle server takes that seat.\n")
   @carry_on(edit news)
   news
 }

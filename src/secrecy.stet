@@ -20,14 +20,14 @@ fn Worlds.sealed(self) -> (Room, Room) {
   (one, another)
 }
 
-pub fn bidding_hides_the_amount(worlds: Worlds) -> Bool {
+pub fn bidding_hides_the_amount(worlds: Worlds, now: MonotonicTime) -> Bool {
   proved require worlds.are_possible()
   claim result
 
   Worlds { room, viewer, one_bid, another_bid } = worlds
   var one = copy room, another = copy room
-  one.act(viewer.other(), :bid(one_bid)).to(viewer)
-    == another.act(viewer.other(), :bid(another_bid)).to(viewer)
+  one.act(viewer.other(), :bid(one_bid), now).to(viewer)
+    == another.act(viewer.other(), :bid(another_bid), now).to(viewer)
 }
 
 pub fn looking_hides_a_sealed_bid(worlds: Worlds) -> Bool {
@@ -39,23 +39,29 @@ pub fn looking_hides_a_sealed_bid(worlds: Worlds) -> Bool {
 }
 
 // This covers any action by either side, apart from the viewer's own bid, which opens both.
-pub fn acting_hides_a_sealed_bid(worlds: Worlds, side: Side, action: Action) -> Bool {
+pub fn acting_hides_a_sealed_bid(
+  worlds: Worlds,
+  side: Side,
+  action: Action,
+  now: MonotonicTime,
+) -> Bool {
   proved require worlds.are_possible()
   claim succeeds and result
 
   purse = worlds.room.game.position.purses.of(side)
   if side == worlds.viewer and action is :bid(own) and 0 <= own <= purse { return true }
   var (one, another) = worlds.sealed()
-  one.act(side, action).to(worlds.viewer) == another.act(side, action).to(worlds.viewer)
+  one.act(side, action, now).to(worlds.viewer) == another.act(side, action, now).to(worlds.viewer)
 }
 
-pub fn leaving_hides_a_sealed_bid(worlds: Worlds) -> Bool {
+pub fn leaving_hides_a_sealed_bid(worlds: Worlds, why: Departure) -> Bool {
   proved require worlds.are_possible()
   claim succeeds and result
 
   viewer = worlds.viewer
   var (one, another) = worlds.sealed()
-  one.hand_to_server(viewer.other()).to(viewer) == another.hand_to_server(viewer.other()).to(viewer)
+  one.hand_to_server(viewer.other(), why).to(viewer)
+    == another.hand_to_server(viewer.other(), why).to(viewer)
 }
 
 // Here the worlds differ in the server's random numbers. If they leave the viewer to bid after the

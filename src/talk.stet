@@ -38,7 +38,7 @@ fn depart(id: Int) {
 
 pub fn handle_connection(edit connection: listener.Connection) {
   // A connection speaks for the player that it arrived as, and is only given that player's news.
-  claim before Lobby.handle(_, _, id, _) { Lobby.arrive returned id }
+  claim before Lobby.handle(_, _, id, _, _) { Lobby.arrive returned id }
   claim before Lobby.take_output(_, id) { Lobby.arrive returned id }
 
   // A Unix socket has no such option, and nor do some systems. Those keep their own limits.
@@ -73,7 +73,8 @@ pub fn handle_connection(edit connection: listener.Connection) {
         // A player may think, or wait for another, for up to max_quiet. A connection that has died
         // is dropped after max_outage.
         connection.idle_timeout = forever
-        shared_state.change(Shared, (state, tx) => state.handle(edit tx, guest.id, request))
+        now = Clock.monotonic()
+        shared_state.change(Shared, (state, tx) => state.handle(edit tx, guest.id, request, now))
       }
       none => connection.send("That isn't a command. Type 'help' for the list.\n")
     }

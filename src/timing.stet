@@ -1,0 +1,32 @@
+// The clock of a match between two people. Both bids of a turn fall due together, and its move
+// falls due once they're in, so one countdown serves both sides.
+part of room
+
+pub const time_allowed = 2m
+
+// The time for the bids, or the move, that the match is waiting for.
+data Countdown { started: MonotonicTime }
+
+fn Countdown.deadline(self) -> MonotonicTime { @started + time_allowed }
+
+fn Room.is_timed(self) -> Bool { @eagle is :person(_) and @lion is :person(_) }
+
+// That side has a bid or a move to make, and only so long to make it.
+fn Room.is_on_the_clock(self, side: Side) -> Bool {
+  @is_timed() and match @game.stage(side) {
+    :bidding(own, _) => own is none
+    :steering(_, sale) => sale.winner == side
+    :over(_) => false
+  }
+}
+
+// When the clock will need checking, if nobody acts first.
+pub fn Room.alarms(self) -> List<MonotonicTime> {
+  if @is_timed() { [@countdown.deadline()] } else { [] }
+}
+
+// The id of each person who has run out of time.
+pub fn Room.overdue(self, now: MonotonicTime) -> List<Int> {
+  if now < @countdown.deadline() { return [] }
+  @people().filter_map(((side, id)) => if @is_on_the_clock(side) { id } else { none })
+}

@@ -205,7 +205,10 @@ pub fn Lobby.check_clock(edit self, edit tx: Tx, table: Int, now: MonotonicTime)
   }
 
   match overdue {
-    [] => {}
+    [] => {
+      news = @rooms.at_to_edit(table).warn(now)
+      @publish(edit tx, table, news)
+    }
     [id] => @vacate(edit tx, id, :out_of_time)
     else => @clear(table)
   }

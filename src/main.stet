@@ -28,6 +28,7 @@ claim never uses Game.stage except [
   Room.act,
   Room.hand_to_server,
   Room.overdue,
+  Room.warn,
 ]
 
 // A seat is only used by way of the lobby, whose claims say that it's the player's own.

@@ -254,6 +254,8 @@ const opening_with_a_clock = """
   You have 2 minutes for each bid and each move.
 
   """
+const bid_warning = "You have 30 seconds left.\nYour bid, 0 to 20?\n"
+const move_warning = "You have 30 seconds left.\nYour move: walk left, pounce left?\n"
 const out_of_time = "You ran out of time, and leave the table.\n"
 const takeover = "The lion ran out of time, and the gentle server takes that seat.\n"
 
@@ -294,6 +296,8 @@ test "a player who doesn't bid loses the seat, and the other plays on with no cl
     watch.wait_until(1m)
     for line in ["look", "hlep", "21"] { _ = say("bob", line) }
 
+    expect watch.receive_at(1m + 30s, "bob") == bid_warning
+    expect receive("ann") == ""
     expect watch.receive_at(2m, "bob") == out_of_time
     message = receive("ann")
     expect message.starts_with("{takeover}Bids: eagle 5, lion ")
@@ -321,11 +325,15 @@ fn let_bob_win_the_bid() -> Stopwatch {
 test "each bid and each move has 2 minutes of its own" with scenarios {
   with_server(() => {
     watch = let_bob_win_the_bid()
+    expect watch.receive_at(2m + 50s, "bob") == move_warning
+    expect receive("ann") == ""
     watch.wait_until(3m + 19s)
     expect say("bob", "walk left").starts_with("The lion walks left.\n")
 
     watch.wait_until(5m + 18s)
-    expect say("ann", "1").ends_with("You bid 1. Waiting for the lion.\n")
+    expect say("ann", "1").ends_with(
+      "You have 30 seconds left.\nYour bid, 0 to 25?\nYou bid 1. Waiting for the lion.\n"
+    )
     expect say("bob", "2").contains("Bids: eagle 1, lion 2.")
   })
 }
@@ -334,11 +342,13 @@ test "a player who doesn't move loses the seat, whatever they send" with scenari
   text = each("", "wal", "fly left\n")
   with_server(() => {
     watch = let_bob_win_the_bid()
+    var heard = ""
     for round in 1..12 {
       watch.wait_until(1m + 20s + 10s * round)
-      _ = send("bob", text)
+      heard.add(send("bob", text))
     }
 
+    expect heard.count(move_warning) == 1
     message = watch.receive_at(3m + 20s, "ann")
     expect message.starts_with("{takeover}The lion ") and message.contains("\nTurn 2. ")
     expect message.contains("Purses: eagle 25, lion 15. The lion has the feather.\n")
@@ -360,6 +370,8 @@ test "the clock runs for a player who has stopped reading" with scenarios {
 test "if neither bids in time, the match is dropped" with scenarios {
   with_server(() => {
     watch = start_a_timed_match()
+    expect watch.receive_at(1m + 30s, "ann") == bid_warning
+    expect receive("bob") == bid_warning
     expect watch.receive_at(2m, "ann") == out_of_time
     expect receive("bob") == out_of_time
     expect say("ann", "tables") == "Nobody is waiting. Type 'host' to open a table.\n"

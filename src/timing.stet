@@ -3,11 +3,14 @@
 part of room
 
 pub const time_allowed = 2m
+const final_stretch = 30s
 
 // The time for the bids, or the move, that the match is waiting for.
-data Countdown { started: MonotonicTime }
+data Countdown { started: MonotonicTime, has_warned: Bool = false }
 
 fn Countdown.deadline(self) -> MonotonicTime { @started + time_allowed }
+
+fn Countdown.warning_time(self) -> MonotonicTime { @deadline() - final_stretch }
 
 fn Room.is_timed(self) -> Bool { @eagle is :person(_) and @lion is :person(_) }
 
@@ -22,11 +25,27 @@ fn Room.is_on_the_clock(self, side: Side) -> Bool {
 
 // When the clock will need checking, if nobody acts first.
 pub fn Room.alarms(self) -> List<MonotonicTime> {
-  if @is_timed() { [@countdown.deadline()] } else { [] }
+  if @is_timed() { [@countdown.warning_time(), @countdown.deadline()] } else { [] }
 }
 
 // The id of each person who has run out of time.
 pub fn Room.overdue(self, now: MonotonicTime) -> List<Int> {
   if now < @countdown.deadline() { return [] }
   @people().filter_map(((side, id)) => if @is_on_the_clock(side) { id } else { none })
+}
+
+// Warns those who are yet to act, if it's time to and they haven't been.
+pub fn Room.warn(edit self, now: MonotonicTime) -> News {
+  var news = News {}
+  if @countdown.has_warned or now < @countdown.warning_time() { return news }
+
+  @countdown.has_warned = true
+  for side in Side.all {
+    if @is_on_the_clock(side) {
+      news.to(side).add("You have {final_stretch.seconds()} seconds left.\n")
+      news.to(side).add(narration.prompt(@game, side))
+    }
+  }
+
+  news
 }

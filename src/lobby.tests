@@ -20,6 +20,7 @@ type Step =
   | look
   | leave
   | reconnect
+  | wait_a_while
 
 // Each seat and each offer belongs to a player who knows it, and the other way around.
 fn expect_consistent(state: Lobby) {
@@ -59,14 +60,14 @@ fn requests(state: Lobby, step: Step) -> List<Request> {
     ]
     :look => [:look, :tables]
     :leave => [:leave]
-    :reconnect => []
+    :reconnect | :wait_a_while => []
   }
 }
 
 test "whatever three players do, each gets an answer, and nothing is left when they go" (
   steps: List<(Who, Step)>,
 ) {
-  var state = Lobby {}, tx = Tx.for_test()
+  var state = Lobby {}, tx = Tx.for_test(), now = start
   var ids = [state.arrive(), state.arrive(), state.arrive()]
   for (who, step) in steps {
     if step == :reconnect {
@@ -74,9 +75,14 @@ test "whatever three players do, each gets an answer, and nothing is left when t
       ids[who] = state.arrive()
     }
 
+    if step == :wait_a_while {
+      now += 100s
+      for table in 0..=state.last_table { state.check_clock(edit tx, table, now) }
+    }
+
     for request in requests(state, step) {
       _ = state.take_output(ids[who])
-      state.handle(edit tx, ids[who], request, start)
+      state.handle(edit tx, ids[who], request, now)
       expect state.take_output(ids[who]).ends_with("\n")
     }
 
@@ -102,7 +108,7 @@ test "a long list of tables shows the newest" {
 type Rival = stays | leaves | gentle | fierce
 
 // A lobby with one match in it, and all that each of the two players has been sent.
-type Sitting { lobby: Lobby = Lobby {}, sent: List<Text> = ["", ""] }
+type Sitting { lobby: Lobby = Lobby {}, sent: List<Text> = ["", ""], now: MonotonicTime = start }
 
 // Players 0 and 1 have the ids 1 and 2. Player 0 takes `side`, and has the feather.
 fn Sitting.new(layout: Layout, side: Side, rival: Rival) -> Sitting {
@@ -121,9 +127,24 @@ fn Sitting.new(layout: Layout, side: Side, rival: Rival) -> Sitting {
 fn Sitting.say(edit self, player: Int, line: Str) {
   some(:request(request)) = command.parse(line) else panic("that isn't a request: {line}")
   var tx = Tx.for_test()
-  @lobby.handle(edit tx, player + 1, request, start)
-  for index in 0..2 { @sent[index].add(@lobby.take_output(index + 1)) }
+  @lobby.handle(edit tx, player + 1, request, @now)
+  _ = @collect()
+}
+
+// Returns what each player has been sent since the last call.
+fn Sitting.collect(edit self) -> List<Text> {
   expect_consistent(@lobby)
+  news = List.filled_by(2, index => @lobby.take_output(index + 1))
+  for index in 0..2 { @sent[index].add(news[index]) }
+  news
+}
+
+// Lets time pass, and then does as the timekeeper would. Returns what each player is sent.
+fn Sitting.wait(edit self, time: Duration) -> List<Text> {
+  var tx = Tx.for_test()
+  @now += time
+  for (_, table) in @lobby.alarms_until(@now) { @lobby.check_clock(edit tx, table, @now) }
+  @collect()
 }
 
 fn Sitting.question(self, player: Int) -> Str? {
@@ -206,8 +227,49 @@ fn choices_in(turns: [referee.Played], side: Side) -> List<Text> {
   choices
 }
 
+// The test keeps a stopwatch for each player, which starts when they're first asked for a bid or a
+// move, and stops when they give it.
+test "whatever two players do, each is warned at 1:30 and out at 2:00" (seed: u64) {
+  var rng = random.new(seed), sitting = Sitting(:patio, :eagle, :stays)
+  var seconds_asked = [0, 0]
+  while not sitting.is_over() {
+    for _ in 0..[0, 1, 29, 89, 90, 119, 120][rng.below(7)] {
+      if rng.below(10) == 0 {
+        sitting.say(rng.below(2), ["look", "-1", "41"][rng.below(3)])
+      }
+
+      questions = [0, 1].map(player => sitting.question(player).map(question => "{question}?\n"))
+      for player in 0..2 {
+        if questions[player] is not none { seconds_asked[player] += 1 }
+      }
+
+      news = sitting.wait(1s)
+      for player in 0..2 {
+        if seconds_asked[player] == 120 {
+          expect news[player] == "You ran out of time, and leave the table.\n"
+          expect sitting.lobby.players.at(player + 1).place == :standing
+        } else if seconds_asked[1 - player] == 120 {
+          rival = if player == 0 { "lion" } else { "eagle" }
+          expect news[player].starts_with("The {rival} ran out of time, and the gentle server ")
+        } else if seconds_asked[player] == 90 {
+          expect news[player] == "You have 30 seconds left.\n{questions[player] else ""}"
+        } else {
+          expect news[player] == ""
+        }
+      }
+
+      if seconds_asked.has(120) {
+        expect sitting.wait(1h) == ["", ""]
+        return
+      }
+    }
+
+    seconds_asked[sitting.answer(edit rng).0] = 0
+  }
+}
+
 // All that `viewer` and an onlooker are sent once the other player has bid `amount`, whatever any
-// of them tries short of the viewer's own bid.
+// of them tries short of the viewer's own bid, and whether the bidder leaves or time runs out.
 fn overheard(sitting: Sitting, viewer: Int, amount: Int) -> Text {
   var world = copy sitting, tx = Tx.for_test()
   bidder = 1 - viewer
@@ -223,9 +285,15 @@ fn overheard(sitting: Sitting, viewer: Int, amount: Int) -> Text {
     world.lobby.handle(edit tx, onlooker, request, start)
   }
 
+  var stalled = copy world
+  for _ in 0..5 {
+    stalled.sent[viewer].add("[{stalled.now - start}]")
+    _ = stalled.wait(30s)
+  }
+
   world.say(bidder, "leave")
   world.say(viewer, "look")
-  world.sent[viewer] + world.lobby.take_output(onlooker)
+  world.sent[viewer] + stalled.sent[viewer] + world.lobby.take_output(onlooker)
 }
 
 test "at no turn does anything that's sent depend on the other player's sealed bid" {

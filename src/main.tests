@@ -1,4 +1,5 @@
 // These tests run the real main on a simulated network and clock.
+import sim
 import tasks
 import server/scenarios { checkpoint, close, send_sigterm, wait, write_bytes }
 import ./guide
@@ -376,6 +377,41 @@ test "if neither bids in time, the match is dropped" with scenarios {
     expect receive("bob") == out_of_time
     expect say("ann", "tables") == "Nobody is waiting. Type 'host' to open a table.\n"
     for who in ["ann", "bob"] { expect say(who, "play").ends_with("Your bid, 0 to 20?\n") }
+  })
+}
+
+test "a bid that comes as time runs out either stands or isn't taken" with scenarios {
+  offset = each(-2ms, 0ms, 1ms, 2ms)
+  with_server(() => {
+    watch = start_a_timed_match()
+    watch.wait_until(2m + offset)
+    lines = [("ann", "5"), ("bob", "6")]
+    replies = simulate(only: [], () => {
+      sim.set_max_delay(2ms)
+      tasks.map(lines, ((who, bid)) => say(who, bid) + receive(who))
+    })
+
+    // Whoever was in time sees their own bid settled, against a person's or the server's.
+    for index, bid in ["Bids: eagle 5, ", ", lion 6. "] {
+      is_out = replies[index].contains(out_of_time)
+      expect replies[index].contains(bid) != is_out
+      expect replies[index].contains("You aren't in a match.") == is_out
+    }
+  })
+}
+
+test "each table has its own clock, whenever its match began" with scenarios {
+  with_server(() => {
+    for table in 1..=8 { _ = say("host {table}", "host") }
+    _ = tasks.map_index(8, index => {
+      player = "guest {index}"
+      connect(player)
+      _ = tasks.sleep(11s * (8 - index))
+      watch = Stopwatch { started_ms: checkpoint().at }
+      _ = say(player, "join {index + 1}")
+      expect watch.receive_at(1m + 30s, player) == bid_warning
+      expect watch.receive_at(2m, player) == out_of_time
+    })
   })
 }
 

@@ -73,21 +73,21 @@ test "the server plays either seat to the end, and the match is reviewed" {
 }
 
 // The server's bid when it takes a seat after the other side has sealed `sealed`.
-fn bid_after_takeover(layout: Layout, stayer: Side, sealed: Int, seed: u64) -> Int {
+fn bid_after_takeover(layout: Layout, stayer: Side, sealed: Int, seed: u64, why: Departure) -> Int {
   var room = open(layout, stayer, :person(1), :person(2), start).0
   _ = room.act(stayer, :bid(sealed), start)
-  with Random = FakeRandom { seed } { _ = room.hand_to_server(stayer.other(), :left) }
+  with Random = FakeRandom { seed } { _ = room.hand_to_server(stayer.other(), why) }
 
   bids = if room.game.stage(stayer) is :steering(bids, _) { bids } else { room.game.turns[0].bids }
   bids.of(stayer.other())
 }
 
 test "a server that takes over a seat bids the same whatever the other side has sealed" {
-  (layout, stayer) = (each(Layout.all), each(Side.all))
+  (layout, stayer, why) = (each(Layout.all), each(Side.all), each(Departure.all))
   for seed in 1..=5 {
-    blind = bid_after_takeover(layout, stayer, 0, u64(seed))
+    blind = bid_after_takeover(layout, stayer, 0, u64(seed), why)
     for sealed in 1..=20 {
-      expect bid_after_takeover(layout, stayer, sealed, u64(seed)) == blind
+      expect bid_after_takeover(layout, stayer, sealed, u64(seed), why) == blind
     }
   }
 }

@@ -12,12 +12,30 @@ const lookahead = 1m
 pub fn run() {
   loop {
     until = Clock.monotonic() + lookahead
-    for (time, table) in shared_state.read(Shared, state => state.alarms_until(until)) {
-      if not sleep_until(time) { return }
-      check_clock(table)
-    }
-
+    ring(shared_state.read(Shared, state => state.alarms_until(until)), check_clock)
     if not sleep_until(until) { return }
+  }
+}
+
+fn check_clock(table: Int) {
+  now = Clock.monotonic()
+  shared_state.change(Shared, (state, tx) => state.check_clock(edit tx, table, now))
+}
+
+// Checks each alarm's table at its time. A panic mustn't end the server, or stop the other tables'
+// clocks. But each isolated task waits its turn behind every busy connection, so the alarms only
+// get one apiece after a panic.
+fn ring(alarms: [(MonotonicTime, Int)], check: concurrent fn(Int)) {
+  tasks.isolated(() => {
+    for (time, table) in alarms {
+      if not sleep_until(time) { return }
+      check(table)
+    }
+  }) catch why {
+    Log.line("couldn't check a clock: {why}")
+    if alarms.size > 1 {
+      for alarm in alarms { ring([alarm], check) }
+    }
   }
 }
 
@@ -25,14 +43,4 @@ pub fn run() {
 fn sleep_until(time: MonotonicTime) -> Bool {
   left = time - Clock.monotonic()
   left <= 0s or tasks.sleep(left) is :woke
-}
-
-// A panic here would otherwise end the server. The alarm is listed again in the next round.
-fn check_clock(table: Int) {
-  tasks.isolated(() => {
-    now = Clock.monotonic()
-    shared_state.change(Shared, (state, tx) => state.check_clock(edit tx, table, now))
-  }) catch why {
-    Log.line("couldn't check the clock at table {table}: {why}")
-  }
 }

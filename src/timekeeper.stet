@@ -26,6 +26,12 @@ fn check_clock(table: Int) {
 // clocks. But each isolated task waits its turn behind every busy connection, so the alarms only
 // get one apiece after a panic.
 fn ring(alarms: [(MonotonicTime, Int)], check: concurrent fn(Int)) {
+  if ring_in_one_task(alarms, check) { return }
+  for alarm in alarms { _ = ring_in_one_task([alarm], check) }
+}
+
+// Returns false if it panicked.
+fn ring_in_one_task(alarms: [(MonotonicTime, Int)], check: concurrent fn(Int)) -> Bool {
   tasks.isolated(() => {
     for (time, table) in alarms {
       if not sleep_until(time) { return }
@@ -33,10 +39,10 @@ fn ring(alarms: [(MonotonicTime, Int)], check: concurrent fn(Int)) {
     }
   }) catch why {
     Log.line("couldn't check a clock: {why}")
-    if alarms.size > 1 {
-      for alarm in alarms { ring([alarm], check) }
-    }
+    return false
   }
+
+  true
 }
 
 // Returns false if it was canceled.

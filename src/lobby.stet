@@ -108,6 +108,10 @@ spec fn is_told(id: Int, text: Str, was: Table<Int, Player>, now: Table<Int, Pla
   }
 }
 
+spec fn is_out_of_time(rooms: Table<Int, Room>, table: Int, id: Int, now: MonotonicTime) -> Bool {
+  rooms.get(table) is some(at) and at.is_out_of_time(id, now)
+}
+
 fn Lobby.visit_tables(edit self, edit visitor: Visitor) {
   @players.visit(edit visitor)
   @offers.visit(edit visitor)
@@ -150,6 +154,10 @@ pub fn Lobby.handle(edit self, edit tx: Tx, id: Int, request: Request, now: Mono
 
   claim before Room.look(at, side) { at.seats(side, id) and request == :look }
   claim before Lobby.vacate(_, _, leaver, _) { leaver == id and request == :leave }
+
+  // The clock counts from when the request was made.
+  claim before Room.act(_, _, _, time) { time == now }
+  claim before room.open(_, _, _, _, time) { time == now }
 
   // What the room answers goes to those that it's meant for, and to nobody else.
   claim every Room.look(_, _) returned view { is_told(id, view, old @players, @players) }
@@ -199,8 +207,25 @@ pub fn Lobby.alarms_until(self, until: MonotonicTime) -> List<(MonotonicTime, In
 
 // It's harmless to call this early, or for a table that has gone.
 pub fn Lobby.check_clock(edit self, edit tx: Tx, table: Int, now: MonotonicTime) {
+  // Whoever has run out of time loses their seat, and the clock takes nobody else's.
+  claim every id: Int {
+    if is_out_of_time(old @rooms, table, id, now) { place_in(@players, id) == :standing }
+  }
+
+  claim before Lobby.vacate(_, _, id, _) { is_out_of_time(old @rooms, table, id, now) }
+  claim before Lobby.clear(lobby, cleared) {
+    lobby.rooms.get(cleared) is some(at) and (at.is_over() or at.have_both_stalled(now))
+  }
+
+  // A warning goes to those that it's meant for, and to nobody else.
+  claim every Room.warn(_, _) returned news { is_delivered(news, table, old @players, @players) }
+
   overdue = (@rooms.get(table) else return).overdue(now)
   for id in overdue {
+    invariant if overdue.is_empty() { identical(self, old self) }
+    invariant identical(self, Lobby { ..old self, players: @players })
+    invariant every anyone: Int { place_in(@players, anyone) == place_in(old @players, anyone) }
+
     @tell(edit tx, id, "You ran out of time, and leave the table.\n")
   }
 
@@ -298,6 +323,8 @@ fn Lobby.publish(edit self, edit tx: Tx, table: Int, news: News) {
     if place_in(old @players, id) == :standing { place_in(@players, id) == :standing }
   }
 
+  claim before Lobby.clear(lobby, cleared) { lobby.rooms.get(cleared) is some(at) and at.is_over() }
+
   people = @rooms.at(table).people()
   for done, (side, id) in people {
     invariant every person in people[..done] {
@@ -320,6 +347,15 @@ fn Lobby.publish(edit self, edit tx: Tx, table: Int, news: News) {
 
 // Drops a table's match, and leaves its players standing.
 fn Lobby.clear(edit self, table: Int) {
+  claim every id: Int { outbox_in(@players, id) == outbox_in(old @players, id) }
+  claim every id: Int {
+    if place_in(old @players, id) is some(:playing(at, _)) and at == table {
+      place_in(@players, id) == :standing
+    } else {
+      place_in(@players, id) == place_in(old @players, id)
+    }
+  }
+
   people = @rooms.at(table).people()
   for done, (_, id) in people {
     invariant every anyone: Int {

@@ -35,6 +35,11 @@ claim never uses Game.stage except [
 claim never uses Room.act except [Lobby.handle]
 claim never uses Room.look except [Lobby.handle]
 claim never uses Room.hand_to_server except [Lobby.vacate]
+claim never uses Room.warn except [Lobby.check_clock]
+
+// A player only loses their seat by going, by running out of time, or at the end of the match.
+claim never uses Lobby.vacate except [Lobby.handle, Lobby.depart, Lobby.check_clock]
+claim never uses Lobby.clear except [Lobby.publish, Lobby.check_clock]
 
 data Options is cli.Cli {
   listen: net.Address,  // where players connect

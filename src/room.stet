@@ -47,6 +47,9 @@ pub type Room { layout: Layout, game: Game, eagle: Occupant, lion: Occupant, cou
     identical(self, Room { ..old self, game: @game, countdown: @countdown })
   }
 
+  // Only a bid or a move can restart the clock.
+  claim every method except [occupant, act] { @countdown.started == old @countdown.started }
+
 fn Room.occupant(self, side: Side) -> edit Occupant {
   match side {
     :eagle => @eagle
@@ -77,6 +80,7 @@ pub fn open(
   claim result.0.layout == layout
   claim result.0.occupant(side) == first and result.0.occupant(side.other()) == second
   claim result.0.is_unstuck()
+  claim result.0.countdown == Countdown { started: now }
   claim every Room.carry_on(_, news) returned _ { result.1 == news }
 
   (eagle, lion) = if side == :eagle { (first, second) } else { (second, first) }
@@ -120,6 +124,18 @@ pub fn Room.act(edit self, side: Side, action: Action, now: MonotonicTime) -> Ne
 
   claim if (old self).is_unstuck() { @is_unstuck() }
   claim if @is_over() and not (old self).is_over() { @is_reviewed_in(result) }
+
+  // Nothing restarts the clock for a bid or a move that's still due, and one that has just fallen
+  // due gets all of its time.
+  claim if @seats_two_people() {
+    every due: Side {
+      if (old self).awaits(due) and (due != side or identical(@game, old @game)) {
+        @awaits(due) and @countdown == old @countdown
+      } else if @awaits(due) {
+        @countdown == Countdown { started: now }
+      }
+    }
+  }
 
   // A person who is yet to bid hears that the other side has, and not how much.
   claim if action is :bid(amount)
@@ -168,6 +184,13 @@ fn Room.apply(edit self, side: Side, action: Action, edit news: News) {
   claim if fails { identical(self, old self) and news == old news }
   claim if (old self).awaits_bid_of(side.other()) {
     @awaits_bid_of(side.other()) and @game.position == old @game.position
+  }
+
+  // The other side only has something due as well if this is a turn's first bid.
+  claim if succeeds and @seats_two_people() {
+    not identical(@game, old @game)
+      and (old self).awaits(side.other()) == (@game.stage(side) is :bidding(some(_), _))
+      and (old self).awaits(side.other()) == (old self).awaits_bid_of(side.other())
   }
 
   // Why a side is refused during the bids depends only on its own bid and purse.
@@ -240,6 +263,10 @@ fn Room.carry_on(edit self, edit news: News) {
   claim Room.apply never failed
   claim @is_unstuck()
 
+  // It does nothing in a match between two people, and leaves the clock alone in any.
+  claim if @seats_two_people() { identical(self, old self) }
+  claim @countdown == old @countdown
+
   claim before Game.bid(game, side, amount) {
     is_bots_bid((old self).occupant(side), game, side, amount)
   }
@@ -276,6 +303,7 @@ fn Room.carry_on(edit self, edit news: News) {
   while (@server_action(:eagle) else @server_action(:lion)) is some((side, action)) {
     invariant Room.apply.calls.size + plays_left(@game) <= plays_left(old @game)
     invariant identical(self, Room { ..old self, game: @game })
+    invariant if @seats_two_people() { identical(self, old self) }
     invariant bot.choose_bid.calls.size == Game.bid.calls.size
     invariant (old @game.turns).is_prefix_of(@game.turns)
     invariant if @game.turns.size == old @game.turns.size { @game.position == old @game.position }
@@ -330,12 +358,15 @@ pub spec fn Room.seats(self, side: Side, id: Int) -> Bool { @occupant(side) == :
 
 // The match is over, or a person who is seated can take it further, by a bid or a move.
 pub spec fn Room.is_unstuck(self) -> Bool {
-  @is_over() or any side in Side.all {
-    @awaits_bid_of(side)
-      or (@occupant(side) is :person(_)
-        and @game.stage(side) is :steering(_, sale)
-        and sale.winner == side)
-  }
+  @is_over() or any side in Side.all { @awaits(side) }
+}
+
+// A person has that seat, and has a bid or a move to make.
+spec fn Room.awaits(self, side: Side) -> Bool {
+  @awaits_bid_of(side)
+    or (@occupant(side) is :person(_)
+      and @game.stage(side) is :steering(_, sale)
+      and sale.winner == side)
 }
 
 // A person has that seat, and is yet to bid in this turn.

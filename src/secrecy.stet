@@ -64,6 +64,19 @@ pub fn leaving_hides_a_sealed_bid(worlds: Worlds, why: Departure) -> Bool {
     == another.hand_to_server(viewer.other(), why).to(viewer)
 }
 
+// Room.act's claims say that the bid leaves the countdown as it was. When time is up, the viewer is
+// sent a fixed line, and the server's bid for them is covered by carry_on's claims.
+pub fn the_clock_hides_a_sealed_bid(worlds: Worlds, now: MonotonicTime) -> Bool {
+  proved require worlds.are_possible()
+  claim succeeds and result
+
+  var (one, another) = worlds.sealed()
+  one.alarms() == another.alarms()
+    and one.overdue(now) == another.overdue(now)
+    and one.warn(now).to(worlds.viewer) == another.warn(now).to(worlds.viewer)
+    and one.countdown == another.countdown
+}
+
 // Here the worlds differ in the server's random numbers. If they leave the viewer to bid after the
 // same turns, the only other difference is the bid that the server has just sealed.
 pub fn the_server_hides_its_bid(room: Room, news: News, viewer: Side) -> Bool {

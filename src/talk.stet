@@ -40,6 +40,7 @@ pub fn handle_connection(edit connection: listener.Connection) {
   // A connection speaks for the player that it arrived as, and is only given that player's news.
   claim before Lobby.handle(_, _, id, _, _) { Lobby.arrive returned id }
   claim before Lobby.take_output(_, id) { Lobby.arrive returned id }
+  claim before Lobby.handle(_, _, _, _, now) { last Clock.monotonic returned now }
 
   // A Unix socket has no such option, and nor do some systems. Those keep their own limits.
   _ = Sockets.set_option(connection.socket, :user_timeout, :time(max_outage))
@@ -73,8 +74,9 @@ pub fn handle_connection(edit connection: listener.Connection) {
         // A player may think, or wait for another, for up to max_quiet. A connection that has died
         // is dropped after max_outage.
         connection.idle_timeout = forever
-        now = Clock.monotonic()
-        shared_state.change(Shared, (state, tx) => state.handle(edit tx, guest.id, request, now))
+        shared_state.change(Shared, (state, tx) => {
+          state.handle(edit tx, guest.id, request, Clock.monotonic())
+        })
       }
       none => connection.send("That isn't a command. Type 'help' for the list.\n")
     }

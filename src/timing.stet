@@ -25,17 +25,24 @@ fn Room.is_on_the_clock(self, side: Side) -> Bool {
 
 // When the clock will need checking, if nobody acts first.
 pub fn Room.alarms(self) -> List<MonotonicTime> {
+  claim if @seats_two_people() { result.has(@countdown.started + 2m) }
+
   if @is_timed() { [@countdown.warning_time(), @countdown.deadline()] } else { [] }
 }
 
 // The id of each person who has run out of time.
 pub fn Room.overdue(self, now: MonotonicTime) -> List<Int> {
-  if now < @countdown.deadline() { return [] }
+  claim every id: Int { result.has(id) == @is_out_of_time(id, now) }
+  claim result.size == Side.all.count(side => @has_stalled(side, now))
+
+  if now - @countdown.started < time_allowed { return [] }
   @people().filter_map(((side, id)) => if @is_on_the_clock(side) { id } else { none })
 }
 
 // Warns those who are yet to act, if it's time to and they haven't been.
 pub fn Room.warn(edit self, now: MonotonicTime) -> News {
+  claim identical(@game, old @game)
+
   var news = News {}
   if @countdown.has_warned or now < @countdown.warning_time() { return news }
 
@@ -48,4 +55,21 @@ pub fn Room.warn(edit self, now: MonotonicTime) -> News {
   }
 
   news
+}
+
+// Only claims and proofs use the rest of this file.
+
+spec fn Room.seats_two_people(self) -> Bool { Side.all.all(side => @occupant(side) is :person(_)) }
+
+// That side has kept another person waiting for a full 2 minutes, and still hasn't acted.
+spec fn Room.has_stalled(self, side: Side, now: MonotonicTime) -> Bool {
+  @seats_two_people() and @awaits(side) and now - @countdown.started >= 2m
+}
+
+pub spec fn Room.is_out_of_time(self, id: Int, now: MonotonicTime) -> Bool {
+  any side in Side.all { @seats(side, id) and @has_stalled(side, now) }
+}
+
+pub spec fn Room.have_both_stalled(self, now: MonotonicTime) -> Bool {
+  @has_stalled(:eagle, now) and @has_stalled(:lion, now)
 }

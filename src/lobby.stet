@@ -222,7 +222,6 @@ pub fn Lobby.check_clock(edit self, edit tx: Tx, table: Int, now: MonotonicTime)
 
   overdue = (@rooms.get(table) else return).overdue(now)
   for id in overdue {
-    invariant if overdue.is_empty() { identical(self, old self) }
     invariant identical(self, Lobby { ..old self, players: @players })
     invariant every anyone: Int { place_in(@players, anyone) == place_in(old @players, anyone) }
 

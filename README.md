@@ -34,10 +34,12 @@ A turn looks like this. `G` is the griffin, slashes are paths and `#` is a hedge
 
 In every garden, whoever starts with the feather can force a win, but only just. Against the server that's you, so even the fierce one can be beaten.
 
+Against another person, you have 2 minutes for each bid and each move, with a warning when 30 seconds are left. If you run out of time, the server takes your seat. A connection that's quiet for an hour is closed.
+
 There are no accounts and no encryption, and nothing is saved. Anyone who can reach the port can play.
 
 ## What's proved
-The proofs don't rule out a panic, or running out of memory. Either would end a player's connection.
+The proofs don't rule out a panic, or running out of memory. Either would end a player's connection, or hold up their match's clock.
 
 **The auction and the moves**
 - The purses start even and always add up to 40, and nobody bids more than they have.
@@ -46,10 +48,17 @@ The proofs don't rule out a panic, or running out of memory. Either would end a 
 - Only the winner of the bid moves, and may make exactly the moves that the map allows their half. Only the eagle flies, and only the lion pounces. No move leads back, and there's always a move until the griffin reaches food.
 
 **Sealed bids**
-- Until you've bid, the words that your match has for you are the same whatever the other side bid. That holds in every garden and at every turn: when they bid, when you look, when either of you is refused, when they leave, and when the bid is the server's.
+- Until you've bid, the words that your match has for you are the same whatever the other side bid. That holds in every garden and at every turn: when they bid, when you look, when either of you is refused, when they leave, when the clock warns you, and when the bid is the server's.
+- The times at which you're warned and run out of time don't depend on their bid either.
 - Each bid that the server makes is the one answer that its bot gave, knowing just the garden, its own seat and skill, and the position. That includes a server that takes over a seat after you've bid.
 
 These proofs say nothing of how long a reply takes. The first compares two worlds for each thing that can happen in a match, in src/secrecy.stet, so a new kind of event needs a case there.
+
+**The clock**
+- In a match between two people, a bid or a move that falls due starts with a fresh clock. Nothing restarts it until that bid or move is made.
+- When a match's clock is checked, whoever has had 2 minutes and still hasn't acted loses their seat. The clock takes nobody else's, and only drops a match if that's true of both.
+
+That each clock is checked on time is only tested, and so are the clock's messages and that the warning comes once, with 30 seconds left.
 
 **The review**
 - The record of a match is an unbroken chain of legal turns in its garden, from the start to where the griffin is.
@@ -72,7 +81,9 @@ These stop at the lobby. Noticing that a connection has ended, and writing a pla
 - That the lobby's own messages, such as the list of tables, don't give away a sealed bid. This is tried at every turn of 30 matches, with every possible bid.
 - Reading commands, opening the match that was asked for, and that a request gets an answer.
 - That a player who hangs up or is dropped loses their seat, at each point of a turn. The tests include players who act or go at the same moment, and 200 matches at once on real sockets.
-- That the same goes for a player whose network goes dead. That test, slow/vanish.py, needs Linux and takes over three minutes, so it's run by hand.
+- That nobody waits more than 2 minutes for an opponent, whether they type nonsense, send half a line or stop reading. The tests include bids that come just as time runs out. slow/stall.py has 5,000 matches stall on a flooded server, and allows the clock a second. It takes over two minutes, so it's run by hand.
+- That the same goes for an opponent whose network goes dead, and that their connection is let go. That test, slow/vanish.py, needs Linux and takes about five minutes, so it's run by hand too.
+- The order of the list of tables, and that a quiet connection is closed after an hour, or 10 minutes, and no sooner.
 - That nobody is dropped from a full server with little memory, while most of its players flood it with lines and read no replies.
 
 That a map's links only lead onward, and that it has no dead ends, is checked when the program is built.

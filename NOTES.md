@@ -1,5 +1,8 @@
 # Notes
 
+## Open questions
+- What should a hint say when no purse could force a win, as when only the other side's food is left in reach? The ticket's wording needs a number, and any number would be false. For now it says `You can't force a win from here. No purse would be enough.`, and that counts as a turn with a hint.
+
 ## Rules that must always hold
 1. The two purses always add up to the same number of tokens, and nobody bids more than they have.
 2. The higher bidder steers, and pays exactly their bid to the other. A tie goes to the holder of the feather, which then changes hands, and only then.
@@ -10,6 +13,9 @@
 7. Whatever my opponent types or doesn't type, I wait no more than 2 minutes for any one bid or move of theirs.
 8. The clock only takes my seat when I've had my full 2 minutes and still haven't acted. A bid or a move that was accepted stands.
 9. Neither the clock nor its messages tell anyone, the server included, the amount of a sealed bid.
+10. A hint calls a position won, or names a bid or a move, exactly when I could force a win that way. It's the same whatever the other side's sealed bid is, and changes no bid.
+11. A retry starts exactly where my own match stood at that turn, and never changes another player's match or review.
+12. Nobody is given a hint while a person has the other seat.
 
 ## Other rules
 - A pounce is two paths in a straight line in one step, over whatever lies between, even food. It can't cross a hedge.
@@ -22,12 +28,17 @@
 - `play` and `host` default to the eagle and the orchard, and `play` to the gentle server.
 - The gentle server's bids are off by up to 4 tokens either way, but it moves as well as the fierce one.
 - When a player leaves or disconnects, the gentle server takes the seat, and a bid that they'd made stands. The seat can't be taken back. A match with no people left is dropped.
-- The review is sent once, at the end, to those who are still seated. A bid or a step is "decisive" if it changed who could force a win, so a bad bid that went unpunished isn't decisive, and isn't mentioned.
-- A match between two people has a clock, which its opening and `rules` mention. Each has 2 minutes for each bid and each move, counted from when it falls due. Nothing restarts that: not `look`, a typo, a refused bid or move, or the other side's bid. There's no clock while the server has a seat, including one that it took over.
+- The review is sent at the end, to those who are still seated, and then each is told the turn that their plain `retry` would choose. A bid or a step is "decisive" if it changed who could force a win, so a bad bid that went unpunished isn't decisive, and isn't mentioned.
+- A player's last match is the latest in which they were still seated when the griffin reached food. It's kept until they disconnect. `review` repeats its review anywhere, even in a match against a person, and doesn't ask their question again.
+- `retry` starts a new match against the server from before the bids of a turn of the last match, on the same side, with the earlier turns as part of it. The turn defaults to the last that began won for the player and didn't end so, or else 1. The skill defaults to that of the server that had the other seat at the end, or gentle if a person did.
+- `retry` is refused first for being at a table, then for having no last match, and then for a number that isn't one of its turns, however long. A line such as `retry 2 3` isn't a command, even at a table, as with `play`.
+- `hint` lists every bid or move that keeps a forced win. If there's none, it gives the smallest purse that would force one, with the griffin and the feather where they are. For a move, that's once the bid is paid and a tie has passed the feather on. Outside a match it's answered as `look` is.
+- A review ends by listing the turns in which a hint gave advice, whether or not a win could be forced. A refused hint doesn't count. A retry keeps just the marks of the turns before it.
+- A match between two people has a clock, which its opening and `rules` mention. Each has 2 minutes for each bid and each move, counted from when it falls due. Nothing restarts that: not `look`, `review`, `hint`, a typo, a refused bid or move, or the other side's bid. There's no clock while the server has a seat, including one that it took over.
 - With 30 seconds left, a player who is yet to act is warned once, and asked again.
 - A player who runs out of time leaves the table and stays connected, and the match goes on as it does after `leave`. If neither has bid, both leave, and the match is dropped.
 - A connection is closed after an hour in which it has neither sent a line nor been sent one, wherever its player is. It's closed after 10 minutes of silence if it has never gone beyond `help`, `rules` and `gardens`, or has sent half a line.
 - A player whose network goes dead is disconnected after about three minutes. It can take twice that, if they're sent something late in those three.
 - The server admits one player for each 256 KB of its memory limit, if it has the file descriptors, and tells any more that it's full.
 - `tables` lists the 20 newest, newest first, and counts the rest. Any table can be joined by its number.
-- A line that isn't a command gets a hint, and one over 256 bytes ends the connection. Case doesn't matter.
+- A line that isn't a command is pointed to `help`, and one over 256 bytes ends the connection. Case doesn't matter.

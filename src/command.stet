@@ -41,6 +41,7 @@ fn parse_request(words: [Str]) -> Request? {
     ["join", table] => :join(try table.to_int())
     ["tables"] => :tables
     ["look"] => :look
+    ["review"] => :review
     ["leave"] => :leave
     ["bid", amount] => :act(:bid(try parse_bid(amount)))
     [word] => if parse_bid(word) is some(amount) {

@@ -23,6 +23,7 @@ pub const help = """
                                  move, as in 'fly left', or just 'fl'
   look                           show the match again
   leave                          give up your seat, which the server takes over
+  review                         show the review of your last match again
   rules, gardens, help, quit
 
   """

@@ -6,11 +6,12 @@ import tasks
 import ./bidding { Side }
 import ./bot { Skill }
 import ./layouts { Layout }
-import ./room { Action, Departure, News, Room }
+import ./room { Action, Departure, LastMatch, News, Room }
 
 pub shared port Shared = SharedState<Lobby>
 
 const max_listed = 20
+const no_last_match = "You haven't finished a match yet.\n"
 const output_added = tasks.Notify.new()
 
 // Wakes a player's task when its outbox has something.
@@ -25,6 +26,7 @@ pub type Request =
   | tables
   | act(Action)
   | look
+  | review
   | leave
 
 type Place = standing | hosting(table: Int) | playing(table: Int, side: Side)
@@ -40,6 +42,8 @@ pub type Lobby {
   players: Table<Int, Player> = Table(),
   offers: Table<Int, Offer> = Table(),
   rooms: Table<Int, Room> = Table(),
+  // By player. It isn't a field of Player, since that row is copied for each line that they send.
+  last_matches: Table<Int, LastMatch> = Table(),
   last_player: Int = 0,
   last_table: Int = 0,
 }
@@ -116,6 +120,7 @@ fn Lobby.visit_tables(edit self, edit visitor: Visitor) {
   @players.visit(edit visitor)
   @offers.visit(edit visitor)
   @rooms.visit(edit visitor)
+  @last_matches.visit(edit visitor)
 }
 
 pub fn new() -> SharedState<Lobby> { shared_state.new(Lobby {}, Lobby.visit_tables) }
@@ -135,6 +140,7 @@ pub fn Lobby.depart(edit self, edit tx: Tx, id: Int) {
   claim before Lobby.vacate(_, _, leaver, _) { leaver == id }
 
   @vacate(edit tx, id, :left)
+  @last_matches.remove(id)
   @players.remove(id)
 }
 
@@ -176,6 +182,10 @@ pub fn Lobby.handle(edit self, edit tx: Tx, id: Int, request: Request, now: Mono
     (:play(_, _, _) | :host(_, _) | :join(_), _) =>
       @tell(edit tx, id, "You're already at a table. Type 'leave' first.\n")
     (:tables, _) => @tell(edit tx, id, @list_offers())
+    (:review, _) => {
+      finished = @last_matches.get(id) else return @tell(edit tx, id, no_last_match)
+      @tell(edit tx, id, finished.review())
+    }
 
     (:act(action), :playing(table, side)) => {
       news = @rooms.at_to_edit(table).act(side, action, now)
@@ -315,7 +325,8 @@ fn Lobby.start(edit self, edit tx: Tx, table: Int, take opened: (Room, News)) {
   @publish(edit tx, table, news)
 }
 
-// Gives each person at a table their side's news, and clears the table if the match is over.
+// Gives each person at a table their side's news. If the match is over, it becomes their last
+// match, and the table is cleared.
 fn Lobby.publish(edit self, edit tx: Tx, table: Int, news: News) {
   claim is_delivered(news, table, old @players, @players)
   claim every id: Int {
@@ -341,7 +352,15 @@ fn Lobby.publish(edit self, edit tx: Tx, table: Int, news: News) {
     @tell(edit tx, id, news.to(side))
   }
 
-  if @rooms.at(table).is_over() { @clear(table) }
+  if @rooms.at(table).is_over() {
+    @remember(table)
+    @clear(table)
+  }
+}
+
+fn Lobby.remember(edit self, table: Int) {
+  finished = @rooms.at(table)
+  for (_, id) in finished.people() { @last_matches.put(id, finished.as_last_match()) }
 }
 
 // Drops a table's match, and leaves its players standing.

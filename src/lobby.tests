@@ -58,7 +58,7 @@ fn requests(state: Lobby, step: Step) -> List<Request> {
       :act(:steer(Move { gait: :walk, way: :left })),
       :act(:steer(Move { gait: :walk, way: :right })),
     ]
-    :look => [:look, :tables]
+    :look => [:look, :tables, :review]
     :leave => [:leave]
     :reconnect | :wait_a_while => []
   }
@@ -91,6 +91,7 @@ test "whatever three players do, each gets an answer, and nothing is left when t
 
   for id in ids { state.depart(edit tx, id) }
   expect state.players.is_empty() and state.offers.is_empty() and state.rooms.is_empty()
+  expect state.last_matches.is_empty()
 }
 
 test "a long list of tables shows the newest" {

@@ -555,3 +555,97 @@ test "a shutdown doesn't wait for a player who is thinking" with scenarios {
     expect receive("ann") == "The server is shutting down. Goodbye.\n"
   })
 }
+
+const no_last_match = "You haven't finished a match yet.\n"
+const four_turn_review = """
+  REVIEW
+  "Won" means that side could force a win, whatever the other did.
+  "Open" means that neither could. A star marks the feather.
+    turn  eagle bid  lion bid   step                afterward
+                                (start)             won for the lion
+    1     4 of 20    0 of 20*   eagle flies right   won for the eagle
+    2     1 of 16    1 of 24*   lion pounces right  won for the lion
+    3     2 of 17*   9 of 23    lion walks left     won for the eagle
+    4     10 of 26*  5 of 14    eagle flies right   won for the eagle
+  Turn 1, a decisive bid: the lion bid 0, which left it won for the eagle.
+    A bid of 5 would have kept it won for the lion.
+  Turn 2, a decisive bid: the eagle bid 1, which left it won for the lion.
+    A bid of 4 to 6 would have kept it won for the eagle.
+  Turn 3, a decisive step: the lion chose 'walk left', which left it won for the eagle.
+    Choosing 'pounce left' would have kept it won for the lion.
+
+  """
+
+// Ann, the eagle, beats Bob. Returns the last message that each is sent.
+fn play_four_turns() -> (Text, Text) {
+  play_up_to_the_last_move()
+  (say("ann", "fly right"), receive("bob"))
+}
+
+fn play_up_to_the_last_move() {
+  seat_ann_and_bob()
+  turns = [(4, 0, "ann", "fly right"), (1, 1, "bob", "pounce right"), (2, 9, "bob", "walk left")]
+  for (eagle, lion, mover, move) in turns {
+    _ = say("ann", "{eagle}")
+    _ = say("bob", "{lion}")
+    _ = say(mover, move)
+  }
+
+  _ = say("ann", "10")
+  _ = say("bob", "5")
+  _ = receive("ann")
+}
+
+test "review repeats the last match's review, even at a table" with scenarios {
+  with_server(() => {
+    (ann, bob) = play_four_turns()
+    for ending in [ann, bob] { expect ending.contains(four_turn_review) }
+    for who in ["ann", "bob"] { expect say(who, "review") == four_turn_review }
+
+    _ = say("ann", "host")
+    expect say("ann", "review") == four_turn_review
+    _ = say("bob", "join 2")
+    _ = receive("ann")
+    expect say("bob", "review") == four_turn_review
+    expect receive("ann") == ""
+  })
+}
+
+test "a match that a player left, or was timed out of, doesn't replace their last" with scenarios {
+  how = each("leave", "stall", "both stall")
+  with_server(() => {
+    _ = play_four_turns()
+    _ = say("ann", "host")
+    _ = say("bob", "join 2")
+    if how != "both stall" { _ = say("ann", "3") }
+    if how == "leave" { _ = say("bob", "leave") } else { wait(2m) }
+    _ = receive("bob")
+    if how != "both stall" {
+      ending = play_to_the_end("ann", receive("ann"), 3)
+      review = say("ann", "review")
+      expect review.contains("  1     3 of 20 ") and ending.contains("\n\n{review}Type ")
+    }
+
+    expect say("bob", "review") == four_turn_review
+  })
+}
+
+test "a match that ends as the server takes a seat is only the other player's" with scenarios {
+  with_server(() => {
+    play_up_to_the_last_move()
+    _ = say("ann", "leave")
+    expect receive("bob").contains(four_turn_review)
+    expect say("bob", "review") == four_turn_review
+    expect say("ann", "review") == no_last_match
+  })
+}
+
+test "a last match is forgotten when its player disconnects" with scenarios {
+  with_server(() => {
+    _ = play_four_turns()
+    close("ann")
+    connect("ann")
+    expect say("ann", "review") == no_last_match
+    expect say("bob", "review") == four_turn_review
+  })
+}

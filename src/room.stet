@@ -1,5 +1,5 @@
 // A match and its two seats. It plays the server's seat, and works out what each side is told.
-part secrecy, timing
+part practice, secrecy, timing
 
 import ./bidding { Side, Tokens }
 import ./bot { Skill }

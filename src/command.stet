@@ -39,6 +39,7 @@ fn parse_request(words: [Str]) -> Request? {
       :host(choices.side else default_side, choices.layout else default_layout)
     }
     ["join", table] => :join(try table.to_int())
+    ["retry", ..] => parse_retry(words[1..])
     ["tables"] => :tables
     ["look"] => :look
     ["review"] => :review
@@ -52,6 +53,30 @@ fn parse_request(words: [Str]) -> Request? {
     [gait, way] =>
       :act(:steer(Move { gait: try Gait.from_name(gait), way: try Way.from_name(way) }))
     else => none
+  }
+}
+
+// The turn and the skill may come in either order.
+fn parse_retry(words: [Str]) -> Request? {
+  var turn: Int? = none, skill: Skill? = none
+  for word in words {
+    if turn is none and parse_turn(word) is some(number) {
+      turn = number
+    } else if skill is none and Skill.from_name(word) is some(named) {
+      skill = named
+    } else {
+      return none
+    }
+  }
+
+  :retry(turn, skill)
+}
+
+// A number that's too long to fit is refused like any other that isn't one of the match's turns.
+fn parse_turn(word: Str) -> Int? {
+  word.parse_int() catch reason {
+    if reason is :malformed { return none }
+    Int.max_value()
   }
 }
 

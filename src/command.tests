@@ -9,6 +9,10 @@ expect parse(each("-", "-x", "-1.5", "--1", "-99999999999999999999x")) is none
 expect parse(each("pounce left", "pl"))
   == :request(:act(:steer(Move { gait: :pounce, way: :left })))
 
+expect parse("retry") == :request(:retry(none, none))
+expect parse(each("retry 3 fierce", "Retry FIERCE 3")) == :request(:retry(3, :fierce))
+expect parse(each("retry -", "retry 1.5", "retry 99999999999999999999x", "retry maze")) is none
+
 expect parse([0xff, 0xfe]) is none
 
 test "every move can be typed as it's offered" {

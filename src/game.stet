@@ -68,6 +68,13 @@ pub fn Game.new(take garden: Garden, feather: Side) -> Game {
   Game { garden, position: Position { spot: 0, purses: Purses.even(feather) } }
 }
 
+// A new game that stands where this one did before the bids of a turn. The first turn is 1.
+pub fn Game.back_at(self, turn: Int) -> Game {
+  require 1 <= turn <= @turns.size
+
+  Game { garden: @garden, position: @turns[turn - 1].before, turns: @turns[..turn - 1] }
+}
+
 // What one side may know of the turn that's being played.
 pub type Stage =
   | bidding(own: Tokens?, has_rival_bid: Bool)

@@ -24,6 +24,8 @@ pub const help = """
   look                           show the match again
   leave                          give up your seat, which the server takes over
   review                         show the review of your last match again
+  retry [TURN] [SKILL]           go back to a turn of your last match, and play
+                                 the server from there, as in 'retry 3 fierce'
   rules, gardens, help, quit
 
   """

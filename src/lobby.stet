@@ -23,6 +23,7 @@ pub type Request =
   | play(side: Side, layout: Layout, skill: Skill)
   | host(side: Side, layout: Layout)
   | join(table: Int)
+  | retry(turn: Int?, skill: Skill?)
   | tables
   | act(Action)
   | look
@@ -179,7 +180,8 @@ pub fn Lobby.handle(edit self, edit tx: Tx, id: Int, request: Request, now: Mono
     }
     (:host(side, layout), :standing) => @host(edit tx, Offer { host: id, side, layout })
     (:join(table), :standing) => @join(edit tx, id, table, now)
-    (:play(_, _, _) | :host(_, _) | :join(_), _) =>
+    (:retry(turn, skill), :standing) => @retry(edit tx, id, turn, skill, now)
+    (:play(_, _, _) | :host(_, _) | :join(_) | :retry(_, _), _) =>
       @tell(edit tx, id, "You're already at a table. Type 'leave' first.\n")
     (:tables, _) => @tell(edit tx, id, @list_offers())
     (:review, _) => {
@@ -273,6 +275,16 @@ fn Lobby.join(edit self, edit tx: Tx, id: Int, table: Int, now: MonotonicTime) {
   @start(edit tx, table, opened)
 }
 
+fn Lobby.retry(edit self, edit tx: Tx, id: Int, turn: Int?, skill: Skill?, now: MonotonicTime) {
+  proved require place_in(@players, id) == :standing
+
+  finished = @last_matches.get(id) else return @tell(edit tx, id, no_last_match)
+  opened = finished.retry(id, turn, skill, now)
+    else return @tell(edit tx, id, "Choose a turn from 1 to {finished.turn_count()}.\n")
+  @last_table += 1
+  @start(edit tx, @last_table, opened)
+}
+
 fn Lobby.list_offers(self) -> Text {
   if @offers.is_empty() { return "Nobody is waiting. Type 'host' to open a table.\n" }
 
@@ -360,7 +372,7 @@ fn Lobby.publish(edit self, edit tx: Tx, table: Int, news: News) {
 
 fn Lobby.remember(edit self, table: Int) {
   finished = @rooms.at(table)
-  for (_, id) in finished.people() { @last_matches.put(id, finished.as_last_match()) }
+  for (side, id) in finished.people() { @last_matches.put(id, finished.as_last_match(side)) }
 }
 
 // Drops a table's match, and leaves its players standing.

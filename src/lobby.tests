@@ -9,11 +9,13 @@ const start = MonotonicTime.distant_past()
 
 type Who = Int where 0 <= it <= 2
 type SmallBid = Int where -1 <= it <= 21
+type SmallTurn = Int where 0 <= it <= 6
 
 type Step =
   | play(Side, Skill)
   | host(Side)
   | join_latest
+  | retry(SmallTurn?, Skill?)
   | bid(SmallBid)
   | steer(Move)
   | finish_turn
@@ -51,6 +53,7 @@ fn requests(state: Lobby, step: Step) -> List<Request> {
     :play(side, skill) => [:play(side, :patio, skill)]
     :host(side) => [:host(side, :patio)]
     :join_latest => [:join(state.last_table)]
+    :retry(turn, skill) => [:retry(turn, skill)]
     :bid(amount) => [:act(:bid(amount))]
     :steer(move) => [:act(:steer(move))]
     :finish_turn => [

@@ -9,7 +9,7 @@ import server/listener
 import ./bot
 import ./game { Game }
 import ./lobby { Lobby, Shared }
-import ./room { Room }
+import ./room { LastMatch, Room }
 import ./talk
 import ./timekeeper
 
@@ -18,12 +18,15 @@ claim never uses Game.bid except [Room.act, Room.carry_on]
 claim never uses Game.steer except [Room.act, Room.carry_on]
 claim never uses bot.choose_bid except [Room.carry_on]
 
-// A match can't be started over, which would take back its bids and turns.
+// A match can't be started over, which would take back its bids and turns. A retry is a new match,
+// made from one that's finished.
 claim never uses Game.new except [room.open]
+claim never uses Game.back_at except [LastMatch.retry]
+claim never uses room.open_with except [room.open, LastMatch.retry]
 
 // A sealed bid can only be read through `stage`, and secrecy.stet covers these ways to it.
 claim never uses Game.stage except [
-  room.open,
+  room.open_with,
   Room.look,
   Room.act,
   Room.hand_to_server,

@@ -649,3 +649,103 @@ test "a last match is forgotten when its player disconnects" with scenarios {
     expect say("bob", "review") == four_turn_review
   })
 }
+
+const third_turn_again = """
+  The match is in the patio, against the fierce server.
+  / \\ path   # hedge   o empty spot   seed, mice: the match ends there
+
+  Turn 3. You are the lion, and want mice.
+                      1
+                    /   #
+                  o       2
+                /   #   #   \\
+              o       o       o
+            /   \\   #   \\   /   \\
+          o       o      seed    (G)
+        #   \\   /   \\   /   \\   /   \\
+     seed    mice     o       o      seed
+            /   \\   /   \\   /   #
+         seed    seed    mice    seed
+  Purses: eagle 17, lion 23. The eagle has the feather.
+  Your bid, 0 to 23?
+
+  """
+
+test "a retry goes on from an earlier turn, and becomes just that player's last match"
+    with scenarios {
+  with_server(() => {
+    _ = play_four_turns()
+    expect say("bob", "retry fierce") == third_turn_again
+    _ = say("bob", "18")
+    ending = say("bob", "pounce left")
+    review = say("bob", "review")
+    expect ending.contains("You win!\n\n{review}Type ")
+
+    // The first two turns have the rows and the remarks that they had before.
+    (lines, earlier) = (review.lines(), four_turn_review.lines())
+    expect lines[..7] == earlier[..7] and lines[8..] == earlier[9..13]
+    expect lines[7].starts_with("  3 ")
+    expect lines[7].ends_with("18 of 23   lion pounces left   won for the lion")
+    expect say("ann", "review") == four_turn_review
+
+    expect say("bob", "retry 4") == "Choose a turn from 1 to 3.\n"
+    expect say("bob", "retry 3") == third_turn_again
+    _ = say("bob", "23")
+    expect say("bob", "pounce left").contains("You win!")
+  })
+}
+
+const against_gentle = "The match is in the patio, against the gentle server.\n"
+
+test "both players can retry at the same moment, each from a turn of their own" with scenarios {
+  with_server(() => {
+    _ = play_four_turns()
+    lines = [("ann", "retry"), ("bob", "retry 4")]
+    openings = simulate(only: [], () => tasks.map(lines, ((who, line)) => say(who, line)))
+    for opening in openings { expect opening.starts_with(against_gentle) }
+    expect openings[0].contains("Turn 2. You are the eagle")
+    expect openings[0].contains("Purses: eagle 16, lion 24. The lion has the feather.\n")
+    expect openings[1].contains("Turn 4. You are the lion")
+    expect openings[1].contains("Purses: eagle 26, lion 14. The eagle has the feather.\n")
+
+    close("ann")
+    expect say("bob", "leave") == "You leave the table.\n"
+    expect say("bob", "review") == four_turn_review
+    restart = say("bob", "retry fierce 1")
+    expect restart.contains("against the fierce server") and restart.contains("Turn 1. ")
+    expect restart.contains("Purses: eagle 20, lion 20. The lion has the feather.\n")
+  })
+}
+
+const already_seated = "You're already at a table. Type 'leave' first.\n"
+const not_in_a_match = "You aren't in a match. Type 'play' to start one.\n"
+
+test "a player who hasn't finished a match has nothing to practice" with scenarios {
+  with_server(() => {
+    connect("ann")
+    for line in ["review", "retry", "retry 9"] { expect say("ann", line) == no_last_match }
+
+    _ = say("ann", "host")
+    expect say("ann", "retry") == already_seated
+
+    for line in ["leave", "play", "leave"] { _ = say("ann", line) }
+    for line in ["review", "retry"] { expect say("ann", line) == no_last_match }
+  })
+}
+
+test "a retry that's refused starts no match" with scenarios {
+  with_server(() => {
+    _ = play_four_turns()
+    for turn in ["0", "-1", "5", "99999999999999999999", "-99999999999999999999"] {
+      expect say("ann", "retry {turn}") == "Choose a turn from 1 to 4.\n"
+    }
+
+    for line in ["retry 2 3", "retry lion", "retry gentle fierce"] {
+      expect say("ann", line) == "That isn't a command. Type 'help' for the list.\n"
+    }
+
+    expect say("ann", "look") == not_in_a_match
+    _ = say("ann", "retry")
+    expect say("ann", "retry 5") == already_seated
+  })
+}

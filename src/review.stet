@@ -64,6 +64,14 @@ fn judge(solution: Solution, turn: Turn) -> Verdict {
   }
 }
 
+// The number of the last turn that began won for a side and didn't end so, or 1 if there's none.
+pub fn turn_to_retry(solution: Solution, turns: [Turn], side: Side) -> Int {
+  slip = turns.find_last_where(
+    turn => solution.is_won(side, turn.before) and not solution.is_won(side, turn.after)
+  )
+  if slip is some(index) { index + 1 } else { 1 }
+}
+
 const heading = """
   REVIEW
   "Won" means that side could force a win, whatever the other did.

@@ -77,6 +77,19 @@ pub fn open(
   second: Occupant,
   now: MonotonicTime,
 ) -> (Room, News) {
+  open_with(layout, Game(layout.garden(), side), side, first, second, now)
+}
+
+// Starts a match from where `game` stands, with `first` playing `side`.
+pub fn open_with(
+  layout: Layout,
+  take game: Game,
+  side: Side,
+  first: Occupant,
+  second: Occupant,
+  now: MonotonicTime,
+) -> (Room, News) {
+  proved require game.garden == layout.garden()
   claim result.0.layout == layout
   claim result.0.occupant(side) == first and result.0.occupant(side.other()) == second
   claim result.0.is_unstuck()
@@ -85,7 +98,7 @@ pub fn open(
 
   (eagle, lion) = if side == :eagle { (first, second) } else { (second, first) }
   countdown = Countdown { started: now }
-  var room = Room { layout, game: Game(layout.garden(), side), eagle, lion, countdown }
+  var room = Room { layout, game, eagle, lion, countdown }
   var news = News {}
   for viewer in Side.all {
     rival = match room.occupant(viewer.other()) {

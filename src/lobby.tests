@@ -135,6 +135,12 @@ fn Sitting.say(edit self, player: Int, line: Str) {
   _ = @collect()
 }
 
+fn Sitting.reply_to(edit self, player: Int, line: Str) -> Text {
+  already_sent = @sent[player].size
+  @say(player, line)
+  @sent[player][already_sent..]
+}
+
 // Returns what each player has been sent since the last call.
 fn Sitting.collect(edit self) -> List<Text> {
   expect_consistent(@lobby)
@@ -229,6 +235,42 @@ fn choices_in(turns: [referee.Played], side: Side) -> List<Text> {
   }
 
   choices
+}
+
+test "each retry goes on from its turn as the model says, and can be retried in turn" {
+  layout = each(Layout.all)
+  var model = Model(layout.picture), rng = random.new(4)
+  for round in 0..24 {
+    (side, rival) = (Side.all[round % 2], Rival.all[round / 2 % 4])
+    var sitting = Sitting(layout, side, rival)
+    if rival == :leaves { sitting.say(1, "leave") }
+    while not sitting.is_over() { _ = sitting.answer(edit rng) }
+    var turns = referee.check_match(edit model, sitting.sent[0], side.name, side.name)
+    var skill = if rival == :fierce { Skill.fierce } else { Skill.gentle }
+    other_review = sitting.reply_to(1, "review")
+
+    for _ in 0..4 {
+      var line = "retry", turn = referee.last_slip(edit model, turns, side.name)
+      if rng.below(2) == 0 {
+        turn = 1 + rng.below(turns.size)
+        line.add(" {turn}")
+      }
+
+      if rng.below(2) == 0 {
+        skill = Skill.all[rng.below(2)]
+        line.add(" {skill.name}")
+      }
+
+      sitting.sent = ["", ""]
+      expect sitting.reply_to(0, line)
+        .starts_with("The match is in the {layout.name}, against the {skill.name} server.\n/")
+      while not sitting.is_over() { _ = sitting.answer(edit rng) }
+      sent = copy sitting.sent[0]
+      turns = referee.check_match(edit model, sent, side.name, side.name, turns[..turn - 1])
+      expect sent.contains("\n\n{sitting.reply_to(0, "review")}Type 'retry' ")
+      expect sitting.sent[1] == "" and sitting.reply_to(1, "review") == other_review
+    }
+  }
 }
 
 // The test keeps a stopwatch for each player, which starts when they're first asked for a bid or a

@@ -132,7 +132,9 @@ test "two players play a match, and both get the review" with scenarios {
     expect bob.contains("The griffin eats the mice. You win!")
     expect ann.contains("The griffin eats the mice. You lose")
     expect bob.contains("3     0 of 24*   1 of 16    lion walks right    won for the lion\n")
-    expect ann.cut_text("REVIEW").1 == bob.cut_text("REVIEW").1
+    review = say("ann", "review")
+    expect review.starts_with("REVIEW\n")
+    expect ann.ends_with(review + last_lines(3)) and bob.ends_with(review + last_lines(2))
   })
 }
 
@@ -596,6 +598,18 @@ fn play_up_to_the_last_move() {
   _ = receive("ann")
 }
 
+fn last_lines(turn: Int) -> Text {
+  "Type 'retry' to go back to turn {turn}.\nType 'play' or 'host' for another match.\n"
+}
+
+test "a match ends by naming the turn where each player last lost a forced win" with scenarios {
+  with_server(() => {
+    (ann, bob) = play_four_turns()
+    expect ann.ends_with(four_turn_review + last_lines(2))
+    expect bob.ends_with(four_turn_review + last_lines(3))
+  })
+}
+
 test "review repeats the last match's review, even at a table" with scenarios {
   with_server(() => {
     (ann, bob) = play_four_turns()
@@ -679,7 +693,7 @@ test "a retry goes on from an earlier turn, and becomes just that player's last 
     _ = say("bob", "18")
     ending = say("bob", "pounce left")
     review = say("bob", "review")
-    expect ending.contains("You win!\n\n{review}Type ")
+    expect ending.ends_with("You win!\n\n{review}{last_lines(1)}")
 
     // The first two turns have the rows and the remarks that they had before.
     (lines, earlier) = (review.lines(), four_turn_review.lines())

@@ -15,6 +15,11 @@ pub fn LastMatch.review(self) -> Text { review.write(@layout.solution(), @game) 
 
 pub fn LastMatch.turn_count(self) -> Size { @game.turns.size }
 
+fn Room.retry_offer(self, viewer: Side) -> Text {
+  turn = review.turn_to_retry(@layout.solution(), @game.turns, viewer)
+  "Type 'retry' to go back to turn {turn}.\n"
+}
+
 // Starts a match between the player `id` and the server, from the beginning of a turn. Returns none
 // if the chosen turn isn't one of this match's.
 pub fn LastMatch.retry(

@@ -4,15 +4,27 @@ import ./model { Model, Option, State, rival }
 
 pub data Played { before: State, eagle_bid: Int, lion_bid: Int, step: Option }
 
-// Checks all that `side` was sent in a whole match, and returns the turns that it was told of.
-pub fn check_match(edit model: Model, sent: Str, side: Str, feather: Str) -> List<Played> {
+// Checks all that `side` was sent in a whole match, and returns its turns. A retry starts with the
+// `earlier` ones already played.
+pub fn check_match(
+  edit model: Model,
+  sent: Str,
+  side: Str,
+  feather: Str,
+  earlier: [Played] = [],
+) -> List<Played> {
   (play, some(review)) = sent.cut_text("REVIEW\n") else panic("there's no review in: {sent}")
-  var turns = List<Played>(), before = model.start(feather), now = copy before
+  var turns = copy earlier
+  var before = earlier.last()?.step.after else model.start(feather), now = copy before
   var bids = (0, 0), mover = "", top_line = 0
   for number, line in play.lines() {
     if line.starts_with("Turn ") {
       expect line.starts_with("Turn {turns.size + 1}. You are the {side}, ")
       top_line = number + 1
+      for index, turn in turns {
+        row = play.lines()[top_line + turn.before.row]
+        expect row[4 + 2 * turn.before.column..].starts_with("{index + 1}")
+      }
     } else if line.find_bytes("(G)") is some(indent) {
       expect (number - top_line, indent) == (now.row, 3 + 2 * now.column)
     } else if line.starts_with("Purses: ") {
@@ -43,8 +55,23 @@ pub fn check_match(edit model: Model, sent: Str, side: Str, feather: Str) -> Lis
   expect play.contains(
     "The griffin eats the {food}. You {if winner == side { "win" } else { "lose" }}"
   )
-  check_review(edit model, review.trim_suffix("Type 'play' or 'host' for another match.\n"), turns)
+  last_lines = "Type 'retry' to go back to turn {last_slip(edit model, turns, side)}.\n"
+    + "Type 'play' or 'host' for another match.\n"
+  expect review.ends_with(last_lines)
+  check_review(edit model, review.trim_suffix(last_lines), turns)
   turns
+}
+
+// The turn that a plain `retry` should choose.
+pub fn last_slip(edit model: Model, turns: [Played], side: Str) -> Int {
+  var number = 1
+  for index, turn in turns {
+    if model.wins(side, turn.before) and not model.wins(side, turn.step.after) {
+      number = index + 1
+    }
+  }
+
+  number
 }
 
 fn read_bids(line: Str) -> (Int, Int) {

@@ -256,6 +256,7 @@ fn Room.apply(edit self, side: Side, action: Action, edit news: News) {
       if @game.winner() is some(winner) {
         for viewer in Side.all { news.to(viewer).add(narration.ending(@game, winner, viewer)) }
         news.tell_both(review.write(@layout.solution(), @game))
+        for viewer in Side.all { news.to(viewer).add(@retry_offer(viewer)) }
       } else {
         for viewer in Side.all { news.to(viewer).add(narration.board(@game, viewer)) }
       }

@@ -31,22 +31,12 @@ pub fn choose_bid(solution: Solution, skill: Skill, side: Side, position: Positi
 // Bids the share of its purse that would be right if it had just enough to force a win.
 fn hopeful_bid(solution: Solution, side: Side, position: Position) -> Int {
   feather = position.purses.feather
-  needed = tokens_needed(solution, side, position.spot, feather)
-  if needed == 0 or needed > total_tokens { return 0 }
+  needed = solution.purse_needed(side, position.spot, feather) else return 0
+  if needed == 0 { return 0 }
 
   richer = Position { spot: position.spot, purses: Purses.giving(side, needed, feather) }
   bid = solution.winning_bids(side, richer).first() else panic("a won position has a winning bid")
   bid * position.purses.of(side) / needed
-}
-
-// The smallest purse that forces a win from a spot, or more than all the tokens if none does.
-fn tokens_needed(solution: Solution, side: Side, spot: Size, feather: Side) -> Int {
-  for purse in 0..=total_tokens {
-    position = Position { spot, purses: Purses.giving(side, purse, feather) }
-    if solution.is_won(side, position) { return purse }
-  }
-
-  total_tokens + 1
 }
 
 // Chooses the move for the winner of `sale`.
@@ -73,6 +63,7 @@ fn outcome(solution: Solution, spot: Size, sale: Sale, move: Move) -> Position {
 fn difficulty(solution: Solution, side: Side, position: Position) -> Int {
   match solution.garden.spots[position.spot].food {
     some(eater) => if eater == side { Int.min_value() } else { Int.max_value() }
-    none => tokens_needed(solution, side, position.spot, position.purses.feather)
+    none =>
+      solution.purse_needed(side, position.spot, position.purses.feather) else (total_tokens + 1)
   }
 }

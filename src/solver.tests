@@ -36,3 +36,10 @@ test "a side that needs two steps in a row needs about three quarters of the tok
   expect leader_at_start(two_steps, 30, each(Side.all)) == :lion
   expect leader_at_start(two_steps, 31, each(Side.all)) == :eagle
 }
+
+test "the purse that's needed depends on the feather, and at food there may be none" {
+  solution = solve(Garden.from_picture(fork))
+  expect solution.purse_needed(:lion, 0, :lion) == 20
+  expect solution.purse_needed(:lion, 0, :eagle) == 21
+  expect solution.purse_needed(:lion, 1, :lion) is none
+}

@@ -42,6 +42,7 @@ fn parse_request(words: [Str]) -> Request? {
     ["retry", ..] => parse_retry(words[1..])
     ["tables"] => :tables
     ["look"] => :look
+    ["hint"] => :hint
     ["review"] => :review
     ["leave"] => :leave
     ["bid", amount] => :act(:bid(try parse_bid(amount)))

@@ -22,6 +22,7 @@ pub const help = """
   walk, fly or pounce, then left or right
                                  move, as in 'fly left', or just 'fl'
   look                           show the match again
+  hint                           get advice, when you're playing the server
   leave                          give up your seat, which the server takes over
   review                         show the review of your last match again
   retry [TURN] [SKILL]           go back to a turn of your last match, and play

@@ -27,6 +27,7 @@ pub type Request =
   | tables
   | act(Action)
   | look
+  | hint
   | review
   | leave
 
@@ -194,12 +195,13 @@ pub fn Lobby.handle(edit self, edit tx: Tx, id: Int, request: Request, now: Mono
       @publish(edit tx, table, news)
     }
     (:look, :playing(table, side)) => @tell(edit tx, id, @rooms.at(table).look(side))
-    (:act(_) | :look, :hosting(table)) => @tell(edit tx, id, waiting_at(table))
+    (:hint, :playing(table, side)) => @tell(edit tx, id, @rooms.at(table).hint(side))
+    (:act(_) | :look | :hint, :hosting(table)) => @tell(edit tx, id, waiting_at(table))
     (:leave, :hosting(_) | :playing(_, _)) => {
       @vacate(edit tx, id, :left)
       @tell(edit tx, id, "You leave the table.\n")
     }
-    (:act(_) | :look | :leave, :standing) =>
+    (:act(_) | :look | :hint | :leave, :standing) =>
       @tell(edit tx, id, "You aren't in a match. Type 'play' to start one.\n")
   }
 }

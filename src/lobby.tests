@@ -61,7 +61,7 @@ fn requests(state: Lobby, step: Step) -> List<Request> {
       :act(:steer(Move { gait: :walk, way: :left })),
       :act(:steer(Move { gait: :walk, way: :right })),
     ]
-    :look => [:look, :tables, :review]
+    :look => [:look, :tables, :review, :hint]
     :leave => [:leave]
     :reconnect | :wait_a_while => []
   }
@@ -281,7 +281,7 @@ test "whatever two players do, each is warned at 1:30 and out at 2:00" (seed: u6
   while not sitting.is_over() {
     for _ in 0..[0, 1, 29, 89, 90, 119, 120][rng.below(7)] {
       if rng.below(10) == 0 {
-        sitting.say(rng.below(2), ["look", "-1", "41"][rng.below(3)])
+        sitting.say(rng.below(2), ["look", "-1", "41", "hint"][rng.below(4)])
       }
 
       questions = [0, 1].map(player => sitting.question(player).map(question => "{question}?\n"))
@@ -320,7 +320,7 @@ fn overheard(sitting: Sitting, viewer: Int, amount: Int) -> Text {
   var world = copy sitting, tx = Tx.for_test()
   bidder = 1 - viewer
   world.say(bidder, "{amount}")
-  for line in ["look", "tables", "-1", "41", "wl", "play", "join 1"] {
+  for line in ["look", "tables", "-1", "41", "wl", "play", "join 1", "hint", "review", "retry"] {
     world.say(viewer, line)
     world.say(bidder, line)
   }
@@ -339,6 +339,7 @@ fn overheard(sitting: Sitting, viewer: Int, amount: Int) -> Text {
 
   world.say(bidder, "leave")
   world.say(viewer, "look")
+  world.say(viewer, "hint")
   world.sent[viewer] + stalled.sent[viewer] + world.lobby.take_output(onlooker)
 }
 
@@ -376,7 +377,7 @@ test "at no turn does anything that's sent depend on the server's sealed bid" {
       for seed in 1..=4 {
         var world = copy before, real = copy sitting
         with Random = FakeRandom { seed: u64(seed) } { world.say(0, line) }
-        for probe in ["look", "41", "tables"] {
+        for probe in ["look", "41", "tables", "hint"] {
           world.say(0, probe)
           real.say(0, probe)
         }

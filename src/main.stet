@@ -28,6 +28,7 @@ claim never uses room.open_with except [room.open, LastMatch.retry]
 claim never uses Game.stage except [
   room.open_with,
   Room.look,
+  Room.hint,
   Room.act,
   Room.hand_to_server,
   Room.overdue,
@@ -37,6 +38,7 @@ claim never uses Game.stage except [
 // A seat is only used by way of the lobby, whose claims say that it's the player's own.
 claim never uses Room.act except [Lobby.handle]
 claim never uses Room.look except [Lobby.handle]
+claim never uses Room.hint except [Lobby.handle]
 claim never uses Room.hand_to_server except [Lobby.vacate]
 claim never uses Room.warn except [Lobby.check_clock]
 

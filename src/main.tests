@@ -690,7 +690,13 @@ test "a retry goes on from an earlier turn, and becomes just that player's last 
   with_server(() => {
     _ = play_four_turns()
     expect say("bob", "retry fierce") == third_turn_again
+    expect say("bob", "hint")
+      == "A bid of 18 to 23 would keep it won for you.\nYour bid, 0 to 23?\n"
     _ = say("bob", "18")
+    expect say("bob", "hint").lines() == [
+      "Choosing 'pounce left' would keep it won for you.",
+      "Your move: walk left, walk right, pounce left?",
+    ]
     ending = say("bob", "pounce left")
     review = say("bob", "review")
     expect ending.ends_with("You win!\n\n{review}{last_lines(1)}")
@@ -710,6 +716,7 @@ test "a retry goes on from an earlier turn, and becomes just that player's last 
 }
 
 const against_gentle = "The match is in the patio, against the gentle server.\n"
+const not_won = "You can't force a win from here."
 
 test "both players can retry at the same moment, each from a turn of their own" with scenarios {
   with_server(() => {
@@ -721,6 +728,8 @@ test "both players can retry at the same moment, each from a turn of their own" 
     expect openings[0].contains("Purses: eagle 16, lion 24. The lion has the feather.\n")
     expect openings[1].contains("Turn 4. You are the lion")
     expect openings[1].contains("Purses: eagle 26, lion 14. The eagle has the feather.\n")
+    expect say("ann", "hint") == "A bid of 4 to 6 would keep it won for you.\nYour bid, 0 to 16?\n"
+    expect say("bob", "hint") == "{not_won} It would take a purse of 21.\nYour bid, 0 to 14?\n"
 
     close("ann")
     expect say("bob", "leave") == "You leave the table.\n"
@@ -738,9 +747,11 @@ test "a player who hasn't finished a match has nothing to practice" with scenari
   with_server(() => {
     connect("ann")
     for line in ["review", "retry", "retry 9"] { expect say("ann", line) == no_last_match }
+    expect say("ann", "hint") == not_in_a_match
 
     _ = say("ann", "host")
     expect say("ann", "retry") == already_seated
+    expect say("ann", "hint") == "Waiting for another player to type 'join 1'.\n"
 
     for line in ["leave", "play", "leave"] { _ = say("ann", line) }
     for line in ["review", "retry"] { expect say("ann", line) == no_last_match }
@@ -762,4 +773,30 @@ test "a retry that's refused starts no match" with scenarios {
     _ = say("ann", "retry")
     expect say("ann", "retry 5") == already_seated
   })
+}
+
+const no_hints = "There are no hints against another player.\n"
+const bid_five = "A bid of 5 would keep it won for you.\nYour bid, 0 to 20?\n"
+
+test "there are no hints until the server has the other seat, and the clock runs on"
+    with scenarios {
+  with_server(() => {
+    watch = start_a_timed_match()
+    _ = say("ann", "7")
+    _ = receive("bob")
+    expect say("ann", "hint") == "{no_hints}You bid 7. Waiting for the lion.\n"
+    watch.wait_until(1m)
+    expect say("bob", "hint") == "{no_hints}Your bid, 0 to 20?\n"
+    expect watch.receive_at(1m + 30s, "bob") == bid_warning
+
+    expect say("ann", "leave") == "You leave the table.\n"
+    _ = receive("bob")
+    expect say("bob", "hint") == bid_five
+    expect say("bob", "5").starts_with("Bids: eagle 7, lion 5.")
+  })
+}
+
+test "help lists the commands for practice" {
+  name = each("hint", "review", "retry")
+  expect guide.help.contains("\n{name} ")
 }

@@ -1,4 +1,4 @@
-// What a player can learn from: the last match that they finished.
+// What a player can learn from: the last match that they finished, and hints.
 part of room
 
 // A finished match, as one of its players remembers it. `rival` had the other seat at the end.
@@ -34,4 +34,22 @@ pub fn LastMatch.retry(
 
   skill = chosen_skill else if @rival is :server(same) { same } else { Skill.gentle }
   open_with(@layout, @game.back_at(turn), @side, :person(id), :server(skill), now)
+}
+
+pub fn Room.hint(self, side: Side) -> Text {
+  prompt = narration.prompt(@game, side)
+  given = @advice_for(side) else return "There are no hints against another player.\n{prompt}"
+  given.words() + prompt
+}
+
+// Returns none while a person has the other seat.
+fn Room.advice_for(self, side: Side) -> Advice? {
+  if @occupant(side.other()) is :person(_) { return none }
+  solution = @layout.solution()
+  match @game.stage(side) {
+    :bidding(none, _) => advice.on_bid(solution, side, @game.position)
+    :steering(_, sale) if sale.winner == side => advice.on_move(solution, @game.position.spot, sale)
+    :bidding(some(_), _) | :steering(_, _) | :over(_) =>
+      panic("a match against the server is always waiting for its player")
+  }
 }

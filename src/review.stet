@@ -149,12 +149,15 @@ fn move_remark(turn: Turn, verdict: Verdict) -> Text {
     return slip + "  It had been {standing(verdict.after_bids)}.\n"
   }
 
-  better = verdict.winning_moves.map(move => "'{move.words()}'").join(" or ")
+  better = alternatives(verdict.winning_moves)
   slip + "  Choosing {better} would have kept it {standing(mover)}.\n"
 }
 
+// Writes moves as in "'walk left' or 'fly right'".
+pub fn alternatives(moves: [Move]) -> Text { moves.map(move => "'{move.words()}'").join(" or ") }
+
 // Writes rising numbers as in "2 or 5 to 7".
-fn ranges(numbers: [Tokens]) -> Text {
+pub fn ranges(numbers: [Tokens]) -> Text {
   var runs = List<(Int, Int)>()
   for number in numbers {
     if runs.last() is some((first, last)) and last + 1 == number {

@@ -1,6 +1,7 @@
 // A match and its two seats. It plays the server's seat, and works out what each side is told.
 part practice, secrecy, timing
 
+import ./advice { Advice }
 import ./bidding { Side, Tokens }
 import ./bot { Skill }
 import ./drawing

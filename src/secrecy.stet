@@ -38,6 +38,14 @@ pub fn looking_hides_a_sealed_bid(worlds: Worlds) -> Bool {
   one.look(worlds.viewer) == another.look(worlds.viewer)
 }
 
+pub fn a_hint_hides_a_sealed_bid(worlds: Worlds) -> Bool {
+  proved require worlds.are_possible()
+  claim succeeds and result
+
+  (one, another) = worlds.sealed()
+  one.hint(worlds.viewer) == another.hint(worlds.viewer)
+}
+
 // This covers any action by either side, apart from the viewer's own bid, which opens both.
 pub fn acting_hides_a_sealed_bid(
   worlds: Worlds,

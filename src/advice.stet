@@ -1,0 +1,41 @@
+// What a hint says. It's worked out from a position and never a Game, so it can't depend on a
+// sealed bid.
+import ./bidding { Purses, Sale, Side, Tokens, total_tokens }
+import ./garden { Move }
+import ./review
+import ./solver { Position, Solution }
+
+// Every choice that keeps a forced win, or else the smallest purse that would force one, if any.
+pub type Advice = bids(List<Tokens>) | moves(List<Move>) | not_won(needed: Tokens?)
+
+pub fn on_bid(solution: Solution, side: Side, position: Position) -> Advice {
+  require position.spot < solution.garden.spots.size
+
+  if solution.is_won(side, position) { return :bids(solution.winning_bids(side, position)) }
+  :not_won(solution.purse_needed(side, position.spot, position.purses.feather))
+}
+
+// Advises the winner of `sale`.
+pub fn on_move(solution: Solution, spot: Size, sale: Sale) -> Advice {
+  require spot < solution.garden.spots.size
+
+  moves = solution.winning_moves(spot, sale)
+  if not moves.is_empty() { return :moves(moves) }
+  for purse in 0..total_tokens + 1 {
+    purses = Purses.giving(sale.winner, purse, sale.purses.feather)
+    if not solution.winning_moves(spot, Sale { ..sale, purses }).is_empty() {
+      return :not_won(purse)
+    }
+  }
+
+  :not_won(none)
+}
+
+pub fn Advice.words(self) -> Text {
+  match self {
+    :bids(bids) => "A bid of {review.ranges(bids)} would keep it won for you.\n"
+    :moves(moves) => "Choosing {review.alternatives(moves)} would keep it won for you.\n"
+    :not_won(some(purse)) => "You can't force a win from here. It would take a purse of {purse}.\n"
+    :not_won(none) => "You can't force a win from here. No purse would be enough.\n"
+  }
+}

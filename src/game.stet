@@ -32,6 +32,7 @@ pub type Game {
   pub readonly garden: Garden,
   pub readonly position: Position,
   pub readonly turns: List<Turn> = [],
+  pub readonly hinted_turns: List<Int> = [],  // The first turn is 1.
   phase: Phase = :no_bids,
 }
   claim @position.spot < @garden.spots.size
@@ -72,7 +73,19 @@ pub fn Game.new(take garden: Garden, feather: Side) -> Game {
 pub fn Game.back_at(self, turn: Int) -> Game {
   require 1 <= turn <= @turns.size
 
-  Game { garden: @garden, position: @turns[turn - 1].before, turns: @turns[..turn - 1] }
+  Game {
+    garden: @garden,
+    position: @turns[turn - 1].before,
+    turns: @turns[..turn - 1],
+    hinted_turns: @hinted_turns.filter(hinted => hinted < turn),
+  }
+}
+
+// Records that the turn that's being played has had a hint.
+pub fn Game.mark_hint(edit self) {
+  claim identical(self, Game { ..old self, hinted_turns: @hinted_turns })
+
+  @hinted_turns.push_unique(@turns.size + 1)
 }
 
 // What one side may know of the turn that's being played.
@@ -199,5 +212,6 @@ pub fn keeps_bids_secret(game: Game, viewer: Side, one_bid: Tokens, another_bid:
   one.stage(viewer) == another.stage(viewer)
     and one.position == another.position
     and one.turns == another.turns
+    and one.hinted_turns == another.hinted_turns
     and one.garden == another.garden
 }

@@ -195,7 +195,10 @@ pub fn Lobby.handle(edit self, edit tx: Tx, id: Int, request: Request, now: Mono
       @publish(edit tx, table, news)
     }
     (:look, :playing(table, side)) => @tell(edit tx, id, @rooms.at(table).look(side))
-    (:hint, :playing(table, side)) => @tell(edit tx, id, @rooms.at(table).hint(side))
+    (:hint, :playing(table, side)) => {
+      reply = @rooms.at_to_edit(table).hint(side)
+      @tell(edit tx, id, reply)
+    }
     (:act(_) | :look | :hint, :hosting(table)) => @tell(edit tx, id, waiting_at(table))
     (:leave, :hosting(_) | :playing(_, _)) => {
       @vacate(edit tx, id, :left)

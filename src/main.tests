@@ -703,7 +703,8 @@ test "a retry goes on from an earlier turn, and becomes just that player's last 
 
     // The first two turns have the rows and the remarks that they had before.
     (lines, earlier) = (review.lines(), four_turn_review.lines())
-    expect lines[..7] == earlier[..7] and lines[8..] == earlier[9..13]
+    expect lines[..7] == earlier[..7] and lines[8..12] == earlier[9..13]
+    expect lines[12..] == ["Turns with a hint: 3."]
     expect lines[7].starts_with("  3 ")
     expect lines[7].ends_with("18 of 23   lion pounces left   won for the lion")
     expect say("ann", "review") == four_turn_review
@@ -712,6 +713,7 @@ test "a retry goes on from an earlier turn, and becomes just that player's last 
     expect say("bob", "retry 3") == third_turn_again
     _ = say("bob", "23")
     expect say("bob", "pounce left").contains("You win!")
+    expect not say("bob", "review").contains("hint")
   })
 }
 
@@ -793,6 +795,32 @@ test "there are no hints until the server has the other seat, and the clock runs
     _ = receive("bob")
     expect say("bob", "hint") == bid_five
     expect say("bob", "5").starts_with("Bids: eagle 7, lion 5.")
+  })
+}
+
+test "a review lists the turns with a hint, and a retry keeps the earlier ones" with scenarios {
+  with_server(() => {
+    _ = say("ann", "play lion patio fierce")
+    expect say("ann", "hint") == bid_five
+    _ = say("ann", "20")
+    expect say("ann", "hint")
+      == "{not_won} It would take a purse of 15.\nYour move: walk left, pounce left?\n"
+    ending = play_to_the_end("ann", say("ann", "pounce left"), 0)
+    expect ending.contains("You lose")
+      and ending.ends_with("\nTurns with a hint: 1.\n{last_lines(1)}")
+
+    _ = say("ann", "retry 2")
+    _ = play_to_the_end("ann", say("ann", "hint"), 0)
+    expect say("ann", "review").ends_with("\nTurns with a hint: 1, 2.\n")
+  })
+}
+
+test "a hint that was refused isn't in the review" with scenarios {
+  with_server(() => {
+    seat_ann_and_bob()
+    for who in ["ann", "bob"] { expect say(who, "hint").starts_with(no_hints) }
+    close("bob")
+    expect not play_to_the_end("ann", receive("ann"), 3).contains("hint")
   })
 }
 

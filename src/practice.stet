@@ -36,9 +36,10 @@ pub fn LastMatch.retry(
   open_with(@layout, @game.back_at(turn), @side, :person(id), :server(skill), now)
 }
 
-pub fn Room.hint(self, side: Side) -> Text {
+pub fn Room.hint(edit self, side: Side) -> Text {
   prompt = narration.prompt(@game, side)
   given = @advice_for(side) else return "There are no hints against another player.\n{prompt}"
+  @game.mark_hint()
   given.words() + prompt
 }
 

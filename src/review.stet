@@ -90,7 +90,12 @@ pub fn write(solution: Solution, game: Game) -> Text {
 
   claim judge.calls.size == game.turns.size
 
-  write_turns(solution, game.turns)
+  write_turns(solution, game.turns) + hints_line(game.hinted_turns)
+}
+
+fn hints_line(turns: [Int]) -> Text {
+  if turns.is_empty() { return "" }
+  "Turns with a hint: {turns.map(turn => "{turn}").join(", ")}.\n"
 }
 
 fn write_turns(solution: Solution, turns: [Turn]) -> Text {

@@ -42,8 +42,9 @@ pub fn a_hint_hides_a_sealed_bid(worlds: Worlds) -> Bool {
   proved require worlds.are_possible()
   claim succeeds and result
 
-  (one, another) = worlds.sealed()
+  var (one, another) = worlds.sealed()
   one.hint(worlds.viewer) == another.hint(worlds.viewer)
+    and one.game.hinted_turns == another.game.hinted_turns
 }
 
 // This covers any action by either side, apart from the viewer's own bid, which opens both.

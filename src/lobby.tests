@@ -237,14 +237,21 @@ fn choices_in(turns: [referee.Played], side: Side) -> List<Text> {
   choices
 }
 
-test "each retry goes on from its turn as the model says, and can be retried in turn" {
+// Plays on at random, while player 0 asks for a hint now and then.
+fn Sitting.finish_with_hints(edit self, edit rng: random.Rng) {
+  while not @is_over() {
+    if rng.below(3) == 0 { @say(0, "hint") } else { _ = @answer(edit rng) }
+  }
+}
+
+test "retry after retry goes on from its turn as the model says, with its hints and their marks" {
   layout = each(Layout.all)
   var model = Model(layout.picture), rng = random.new(4)
   for round in 0..24 {
     (side, rival) = (Side.all[round % 2], Rival.all[round / 2 % 4])
     var sitting = Sitting(layout, side, rival)
     if rival == :leaves { sitting.say(1, "leave") }
-    while not sitting.is_over() { _ = sitting.answer(edit rng) }
+    sitting.finish_with_hints(edit rng)
     var turns = referee.check_match(edit model, sitting.sent[0], side.name, side.name)
     var skill = if rival == :fierce { Skill.fierce } else { Skill.gentle }
     other_review = sitting.reply_to(1, "review")
@@ -264,7 +271,7 @@ test "each retry goes on from its turn as the model says, and can be retried in 
       sitting.sent = ["", ""]
       expect sitting.reply_to(0, line)
         .starts_with("The match is in the {layout.name}, against the {skill.name} server.\n/")
-      while not sitting.is_over() { _ = sitting.answer(edit rng) }
+      sitting.finish_with_hints(edit rng)
       sent = copy sitting.sent[0]
       turns = referee.check_match(edit model, sent, side.name, side.name, turns[..turn - 1])
       expect sent.contains("\n\n{sitting.reply_to(0, "review")}Type 'retry' ")

@@ -2,7 +2,13 @@
 // plain model. So it notices a line, or a review, that's about another garden or other turns.
 import ./model { Model, Option, State, rival }
 
-pub data Played { before: State, eagle_bid: Int, lion_bid: Int, step: Option }
+pub data Played {
+  before: State,
+  eagle_bid: Int,
+  lion_bid: Int,
+  step: Option,
+  has_hint: Bool = false,
+}
 
 // Checks all that `side` was sent in a whole match, and returns its turns. A retry starts with the
 // `earlier` ones already played.
@@ -16,7 +22,7 @@ pub fn check_match(
   (play, some(review)) = sent.cut_text("REVIEW\n") else panic("there's no review in: {sent}")
   var turns = copy earlier
   var before = earlier.last()?.step.after else model.start(feather), now = copy before
-  var bids = (0, 0), mover = "", top_line = 0
+  var bids = (0, 0), mover = "", top_line = 0, has_hint = false
   for number, line in play.lines() {
     if line.starts_with("Turn ") {
       expect line.starts_with("Turn {turns.size + 1}. You are the {side}, ")
@@ -41,12 +47,21 @@ pub fn check_match(
     } else if line.starts_with("Your move") {
       offered = model.options(side, now).map(option => option.typed)
       expect mover == side and line == "Your move: {offered.join(", ")}?"
+    } else if line.ends_with(" won for you.") or line.starts_with("You can't force") {
+      expect line
+        == if mover == "" {
+          bid_hint(edit model, side, now)
+        } else {
+          move_hint(edit model, side, now)
+        }
+
+      has_hint = true
     } else if line.ends_with(" left.") or line.ends_with(" right.") {
       step = model.options(mover, now).first_where(option => line == "The {option.told}.")
         else panic("that isn't a move of the bid's winner: {line}")
       expect model.eater(now) is none
-      turns.push(Played { before, eagle_bid: bids.0, lion_bid: bids.1, step })
-      (before, now, mover) = (step.after, step.after, "")
+      turns.push(Played { before, eagle_bid: bids.0, lion_bid: bids.1, step, has_hint })
+      (before, now, mover, has_hint) = (step.after, step.after, "", false)
     }
   }
 
@@ -82,7 +97,7 @@ fn read_bids(line: Str) -> (Int, Int) {
 // Checks each word from the review's table on, leaving out only how it's spaced.
 pub fn check_review(edit model: Model, review: Str, turns: [Played]) {
   start = standing(edit model, turns[0].before)
-  var rows = "{start}\n", remarks = ""
+  var rows = "{start}\n", remarks = "", hinted = List<Text>()
   for index, turn in turns {
     state = turn.before
     stakes = [("eagle", turn.eagle_bid), ("lion", turn.lion_bid)].map(
@@ -91,11 +106,14 @@ pub fn check_review(edit model: Model, review: Str, turns: [Played]) {
     afterward = standing(edit model, turn.step.after)
     rows.add("{index + 1} {stakes.join(" ")} {turn.step.told} {afterward}\n")
     remarks.add(remarks_on(edit model, index + 1, turn))
+    if turn.has_hint { hinted.push("{index + 1}") }
   }
 
   if remarks.is_empty() {
     remarks = "No bid turned this match. It was {start} all the way.\n"
   }
+
+  if not hinted.is_empty() { remarks.add("Turns with a hint: {hinted.join(", ")}.\n") }
 
   table = review.cut_text("(start)").1 else panic("there's no table in: {review}")
   expect table.lines().map(line => line.words().list().join(" "))
@@ -135,11 +153,7 @@ fn remarks_on(edit model: Model, number: Int, turn: Played) -> Text {
     text.add(
       "Turn {number}, a decisive step: the {mover} chose '{turn.step.typed}', which left it {after}.\n"
     )
-    var better = List<Text>()
-    for option in model.options(mover, paid) {
-      if model.wins(mover, option.after) { better.push("'{option.typed}'") }
-    }
-
+    better = winning_moves(edit model, mover, paid)
     text.add(
       if better.is_empty() {
         "It had been {between}.\n"
@@ -150,6 +164,40 @@ fn remarks_on(edit model: Model, number: Int, turn: Played) -> Text {
   }
 
   text
+}
+
+pub fn bid_hint(edit model: Model, side: Str, state: State) -> Text {
+  bids = model.winning_bids(side, state)
+  if not bids.is_empty() { return "A bid of {spans(bids)} would keep it won for you." }
+  not_won(side, state, other => model.wins(side, other))
+}
+
+pub fn move_hint(edit model: Model, side: Str, paid: State) -> Text {
+  moves = winning_moves(edit model, side, paid)
+  if not moves.is_empty() {
+    return "Choosing {moves.join(" or ")} would keep it won for you."
+  }
+
+  not_won(side, paid, other => model.wins_after_bids(side, side, other))
+}
+
+fn not_won(side: Str, state: State, wins: fn(State) -> Bool) -> Text {
+  for purse in 0..=40 {
+    if wins(State { ..state, eagle: if side == "eagle" { purse } else { 40 - purse } }) {
+      return "You can't force a win from here. It would take a purse of {purse}."
+    }
+  }
+
+  "You can't force a win from here. No purse would be enough."
+}
+
+fn winning_moves(edit model: Model, mover: Str, paid: State) -> List<Text> {
+  var moves = List<Text>()
+  for option in model.options(mover, paid) {
+    if model.wins(mover, option.after) { moves.push("'{option.typed}'") }
+  }
+
+  moves
 }
 
 fn spans(bids: [Int]) -> Text {

@@ -1,8 +1,5 @@
 # Notes
 
-## Open questions
-- What should a hint say when no purse could force a win, as when only the other side's food is left in reach? The ticket's wording needs a number, and any number would be false. For now it says `You can't force a win from here. No purse would be enough.`, and that counts as a turn with a hint.
-
 ## Rules that must always hold
 1. The two purses always add up to the same number of tokens, and nobody bids more than they have.
 2. The higher bidder steers, and pays exactly their bid to the other. A tie goes to the holder of the feather, which then changes hands, and only then.

@@ -5,14 +5,16 @@ import ./garden { Move }
 import ./review
 import ./solver { Position, Solution }
 
-// Every choice that keeps a forced win, or else the smallest purse that would force one, if any.
-pub type Advice = bids(List<Tokens>) | moves(List<Move>) | not_won(needed: Tokens?)
+// Every choice that keeps a forced win, or else the smallest purse that would force one.
+// There always is such a purse in our gardens, and advice.tests tries every position.
+pub type Advice = bids(List<Tokens>) | moves(List<Move>) | not_won(needed: Tokens)
 
 pub fn on_bid(solution: Solution, side: Side, position: Position) -> Advice {
   require position.spot < solution.garden.spots.size
 
   if solution.is_won(side, position) { return :bids(solution.winning_bids(side, position)) }
-  :not_won(solution.purse_needed(side, position.spot, position.purses.feather))
+  needed = solution.purse_needed(side, position.spot, position.purses.feather)
+  :not_won(needed else panic("short of food, some purse always forces a win"))
 }
 
 // Advises the winner of `sale`.
@@ -28,14 +30,13 @@ pub fn on_move(solution: Solution, spot: Size, sale: Sale) -> Advice {
     }
   }
 
-  :not_won(none)
+  panic("short of food, some purse always forces a win")
 }
 
 pub fn Advice.words(self) -> Text {
   match self {
     :bids(bids) => "A bid of {review.ranges(bids)} would keep it won for you.\n"
     :moves(moves) => "Choosing {review.alternatives(moves)} would keep it won for you.\n"
-    :not_won(some(purse)) => "You can't force a win from here. It would take a purse of {purse}.\n"
-    :not_won(none) => "You can't force a win from here. No purse would be enough.\n"
+    :not_won(purse) => "You can't force a win from here. It would take a purse of {purse}.\n"
   }
 }

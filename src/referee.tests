@@ -188,7 +188,7 @@ fn not_won(side: Str, state: State, wins: fn(State) -> Bool) -> Text {
     }
   }
 
-  "You can't force a win from here. No purse would be enough."
+  panic("no purse would do for the {side} at {state}")
 }
 
 fn winning_moves(edit model: Model, mover: Str, paid: State) -> List<Text> {

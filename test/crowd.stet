@@ -4,7 +4,7 @@ import exec
 import net
 import settings
 import tasks
-import ./reading { read_until }
+import ./reading { play_all, read_until }
 
 const prompt = "Your bid, 0 to 20?\n"
 const full = "The server is full. Try again later.\n"
@@ -26,6 +26,14 @@ fn fill(port: net.Port) -> List<net.Conn> {
 fn flood(port: net.Port, burst: Str) {
   players = fill(port)
   if players.size < 8 * bystander_count { panic("only {players.size} players got in") }
+
+  // Each player holds a last match, as well as the one that they're in.
+  play_all(players)
+  for player in players {
+    player.add("retry 1\n".bytes)
+    _ = read_until(player, [prompt])
+  }
+
   for flooder in players[bystander_count..] { flooder.add(burst.bytes) }
   for _ in 0..10 {
     _ = tasks.sleep(50ms)
@@ -45,7 +53,8 @@ fn flood(port: net.Port, burst: Str) {
 // are padded, so that input piles up as well as output.
 fn bursts() -> List<Text> {
   lines = ["", "x", "help", "rules", "gardens", "tables", "look", "41", "wl", "leave\nplay maze"]
-  lines.map(line => "{line.pad_end(50)}\n".repeat(2000))
+  practice = ["hint", "review", "leave\nretry"]
+  (lines[..] + practice).map(line => "{line.pad_end(50)}\n".repeat(2000))
 }
 
 fn main() {

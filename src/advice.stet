@@ -1,9 +1,9 @@
 // What a hint says. It's worked out from a position and never a Game, so it can't depend on a
 // sealed bid.
 import ./bidding { Purses, Sale, Side, Tokens, total_tokens }
-import ./garden { Move }
+import ./garden { Garden, Move }
 import ./review
-import ./solver { Position, Solution }
+import ./solver { Position, Solution, bid_forces, can_force, sale_forces }
 
 // Every choice that keeps a forced win, or else the smallest purse that would force one.
 // There always is such a purse in our gardens, and advice.tests tries every position.
@@ -11,6 +11,7 @@ pub type Advice = bids(List<Tokens>) | moves(List<Move>) | not_won(needed: Token
 
 pub fn on_bid(solution: Solution, side: Side, position: Position) -> Advice {
   require position.spot < solution.garden.spots.size
+  claim result.is_right_on_bid(solution.garden, side, position)
 
   if solution.is_won(side, position) { return :bids(solution.winning_bids(side, position)) }
   needed = solution.purse_needed(side, position.spot, position.purses.feather)
@@ -20,6 +21,7 @@ pub fn on_bid(solution: Solution, side: Side, position: Position) -> Advice {
 // Advises the winner of `sale`.
 pub fn on_move(solution: Solution, spot: Size, sale: Sale) -> Advice {
   require spot < solution.garden.spots.size
+  claim result.is_right_on_move(solution.garden, spot, sale)
 
   moves = solution.winning_moves(spot, sale)
   if not moves.is_empty() { return :moves(moves) }
@@ -38,5 +40,35 @@ pub fn Advice.words(self) -> Text {
     :bids(bids) => "A bid of {review.ranges(bids)} would keep it won for you.\n"
     :moves(moves) => "Choosing {review.alternatives(moves)} would keep it won for you.\n"
     :not_won(purse) => "You can't force a win from here. It would take a purse of {purse}.\n"
+  }
+}
+
+// Only claims and proofs use the rest of this file.
+
+pub spec fn Advice.is_right_on_bid(self, garden: Garden, side: Side, position: Position) -> Bool {
+  match self {
+    :bids(bids) => can_force(garden, side, position)
+      and every bid: Tokens { bids.has(bid) == bid_forces(garden, side, position, bid) }
+    :not_won(needed) => not can_force(garden, side, position) and every purse in 0..=needed {
+      purses = Purses.giving(side, purse, position.purses.feather)
+      can_force(garden, side, Position { ..position, purses }) == (purse == needed)
+    }
+    :moves(_) => false
+  }
+}
+
+pub spec fn Advice.is_right_on_move(self, garden: Garden, spot: Size, sale: Sale) -> Bool {
+  side = sale.winner
+  match self {
+    :moves(moves) => sale_forces(garden, side, spot, sale) and every move: Move {
+      moves.has(move)
+        == (garden.destination(spot, side, move) is some(to)
+          and can_force(garden, side, Position { spot: to, purses: sale.purses }))
+    }
+    :not_won(needed) => not sale_forces(garden, side, spot, sale) and every purse in 0..=needed {
+      purses = Purses.giving(side, purse, sale.purses.feather)
+      sale_forces(garden, side, spot, Sale { ..sale, purses }) == (purse == needed)
+    }
+    :bids(_) => false
   }
 }

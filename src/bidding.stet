@@ -25,6 +25,8 @@ pub fn Purses.even(feather: Side) -> Purses { Purses { eagle: total_tokens / 2, 
 
 // The purses when `side` has `tokens`.
 pub fn Purses.giving(side: Side, tokens: Tokens, feather: Side) -> Purses {
+  claim result.of(side) == tokens and result.feather == feather
+
   Purses { eagle: if side == :eagle { tokens } else { total_tokens - tokens }, feather }
 }
 

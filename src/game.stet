@@ -43,6 +43,7 @@ pub type Game {
 
   // Every turn goes onward, so a match can't go on forever.
   claim @turns.size <= @position.spot
+  claim every at in 0..@turns.size { at <= @turns[at].before.spot }
 
   // The record is a whole match in this garden. It starts at the top with even purses, has no gaps,
   // and ends where the griffin is now.

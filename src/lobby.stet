@@ -161,6 +161,7 @@ pub fn Lobby.handle(edit self, edit tx: Tx, id: Int, request: Request, now: Mono
   }
 
   claim before Room.look(at, side) { at.seats(side, id) and request == :look }
+  claim before Room.hint(at, side) { at.seats(side, id) and request == :hint }
   claim before Lobby.vacate(_, _, leaver, _) { leaver == id and request == :leave }
 
   // The clock counts from when the request was made.
@@ -169,6 +170,7 @@ pub fn Lobby.handle(edit self, edit tx: Tx, id: Int, request: Request, now: Mono
 
   // What the room answers goes to those that it's meant for, and to nobody else.
   claim every Room.look(_, _) returned view { is_told(id, view, old @players, @players) }
+  claim every Room.hint(_, _) returned reply { is_told(id, reply, old @players, @players) }
   claim every Room.act(_, _, _, _) returned news {
     place_in(old @players, id) is some(:playing(table, _))
       and is_delivered(news, table, old @players, @players)

@@ -6,6 +6,7 @@ import cli
 import net
 import tasks
 import server/listener
+import ./advice
 import ./bot
 import ./game { Game }
 import ./lobby { Lobby, Shared }
@@ -41,6 +42,10 @@ claim never uses Room.look except [Lobby.handle]
 claim never uses Room.hint except [Lobby.handle]
 claim never uses Room.hand_to_server except [Lobby.vacate]
 claim never uses Room.warn except [Lobby.check_clock]
+
+// Advice only comes from a function whose claims say that the server has the other seat.
+claim never uses advice.on_bid except [Room.hint]
+claim never uses advice.on_move except [Room.hint]
 
 // A player only loses their seat by going, by running out of time, or at the end of the match.
 claim never uses Lobby.vacate except [Lobby.handle, Lobby.depart, Lobby.check_clock]

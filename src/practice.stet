@@ -36,15 +36,39 @@ pub fn LastMatch.retry(
   open_with(@layout, @game.back_at(turn), @side, :person(id), :server(skill), now)
 }
 
+const no_hints = "There are no hints against another player.\n"
+
 pub fn Room.hint(edit self, side: Side) -> Text {
+  // While a person has the other seat, there's no advice and nothing changes.
+  claim if @occupant(side.other()) is :person(_) {
+    identical(self, old self) and result == no_hints + narration.prompt(old @game, side)
+  } else {
+    (old self).advice_for(side) is some(given)
+      and result == given.words() + narration.prompt(old @game, side)
+  }
+
+  // No bid changes, and nor does the position or the clock.
+  claim every viewer: Side { @game.stage(viewer) == (old @game).stage(viewer) }
+  claim @game.position == old @game.position and @countdown == old @countdown
+
   prompt = narration.prompt(@game, side)
-  given = @advice_for(side) else return "There are no hints against another player.\n{prompt}"
+  given = @advice_for(side) else return no_hints + prompt
   @game.mark_hint()
   given.words() + prompt
 }
 
 // Returns none while a person has the other seat.
 fn Room.advice_for(self, side: Side) -> Advice? {
+  // The advice is right for the bid or the move that this side has to make now.
+  claim if result is some(given) {
+    match @game.stage(side) {
+      :bidding(own, _) => own is none and given.is_right_on_bid(@game.garden, side, @game.position)
+      :steering(_, sale) =>
+        sale.winner == side and given.is_right_on_move(@game.garden, @game.position.spot, sale)
+      :over(_) => false
+    }
+  }
+
   if @occupant(side.other()) is :person(_) { return none }
   solution = @layout.solution()
   match @game.stage(side) {

@@ -226,6 +226,11 @@ pub fn Solution.winning_bids(self, side: Side, position: Position) -> List<Token
 
 // The smallest purse that forces a win from a spot, or none if no purse does.
 pub fn Solution.purse_needed(self, side: Side, spot: Size, feather: Side) -> Tokens? {
+  claim every purse in 0..=(result else total_tokens) {
+    can_force(@garden, side, Position { spot, purses: Purses.giving(side, purse, feather) })
+      == (result == purse)
+  }
+
   for purse in 0..total_tokens + 1 {
     if @is_won(side, Position { spot, purses: Purses.giving(side, purse, feather) }) {
       return purse

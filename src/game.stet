@@ -73,6 +73,12 @@ pub fn Game.new(take garden: Garden, feather: Side) -> Game {
 // A new game that stands where this one did before the bids of a turn. The first turn is 1.
 pub fn Game.back_at(self, turn: Int) -> Game {
   require 1 <= turn <= @turns.size
+  claim result.garden == @garden and result.turns == @turns[..turn - 1]
+  claim result.position == @turns[turn - 1].before
+  claim every side: Side { result.stage(side) == :bidding(none, false) }
+  claim every number: Int {
+    result.hinted_turns.has(number) == (number < turn and @hinted_turns.has(number))
+  }
 
   Game {
     garden: @garden,

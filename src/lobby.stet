@@ -114,6 +114,13 @@ spec fn is_told(id: Int, text: Str, was: Table<Int, Player>, now: Table<Int, Pla
   }
 }
 
+// A player's place, their outbox and their last match are as they were.
+spec fn is_untouched(id: Int, was: Lobby, now: Lobby) -> Bool {
+  place_in(now.players, id) == place_in(was.players, id)
+    and outbox_in(now.players, id) == outbox_in(was.players, id)
+    and identical(now.last_matches.get(id), was.last_matches.get(id))
+}
+
 spec fn is_out_of_time(rooms: Table<Int, Room>, table: Int, id: Int, now: MonotonicTime) -> Bool {
   rooms.get(table) is some(at) and at.is_out_of_time(id, now)
 }
@@ -163,6 +170,9 @@ pub fn Lobby.handle(edit self, edit tx: Tx, id: Int, request: Request, now: Mono
   claim before Room.look(at, side) { at.seats(side, id) and request == :look }
   claim before Room.hint(at, side) { at.seats(side, id) and request == :hint }
   claim before Lobby.vacate(_, _, leaver, _) { leaver == id and request == :leave }
+  claim before Lobby.retry(_, _, player, turn, skill, _) {
+    player == id and request == :retry(turn, skill)
+  }
 
   // The clock counts from when the request was made.
   claim before Room.act(_, _, _, time) { time == now }
@@ -285,6 +295,25 @@ fn Lobby.join(edit self, edit tx: Tx, id: Int, table: Int, now: MonotonicTime) {
 fn Lobby.retry(edit self, edit tx: Tx, id: Int, turn: Int?, skill: Skill?, now: MonotonicTime) {
   proved require place_in(@players, id) == :standing
 
+  // The match that starts is a retry of this player's own last match, as they asked for it.
+  claim before LastMatch.retry(finished, player, chosen_turn, chosen_skill, _) {
+    (old @last_matches).get(id) is some(own)
+      and identical(finished, own)
+      and player == id
+      and chosen_turn == turn
+      and chosen_skill == skill
+  }
+
+  claim before Lobby.start(_, _, _, opened) {
+    last LastMatch.retry returned some(retried) and identical(opened, retried)
+  }
+
+  // Nothing changes for anyone else, or in any match that's being played.
+  claim every other: Int { other == id or is_untouched(other, old self, self) }
+  claim every table: Int {
+    if (old @rooms).has(table) { identical(@rooms.get(table), (old @rooms).get(table)) }
+  }
+
   finished = @last_matches.get(id) else return @tell(edit tx, id, no_last_match)
   opened = finished.retry(id, turn, skill, now)
     else return @tell(edit tx, id, "Choose a turn from 1 to {finished.turn_count()}.\n")
@@ -323,6 +352,13 @@ fn Lobby.start(edit self, edit tx: Tx, table: Int, take opened: (Room, News)) {
 
   claim before Lobby.publish(_, _, at, news) { at == table and news == opened.1 }
   claim Lobby.publish called
+  claim every id: Int {
+    opened.0.seats(:eagle, id) or opened.0.seats(:lion, id) or is_untouched(id, old self, self)
+  }
+
+  claim every other: Int {
+    other == table or identical(@rooms.get(other), (old @rooms).get(other))
+  }
 
   (match_room, news) = opened
   @rooms.put(table, match_room)
@@ -336,6 +372,10 @@ fn Lobby.start(edit self, edit tx: Tx, table: Int, take opened: (Room, News)) {
       place_in(@players, anyone) == place_in(old @players, anyone) or any seat in Side.all {
         match_room.seats(seat, anyone) and place_in(@players, anyone) == :playing(table, seat)
       }
+    }
+
+    invariant every anyone: Int {
+      outbox_in(@players, anyone) == outbox_in(old @players, anyone)
     }
 
     @players.at_to_edit(id).place = :playing(table, side)
@@ -353,6 +393,23 @@ fn Lobby.publish(edit self, edit tx: Tx, table: Int, news: News) {
   }
 
   claim before Lobby.clear(lobby, cleared) { lobby.rooms.get(cleared) is some(at) and at.is_over() }
+  claim every other: Int {
+    other == table or identical(@rooms.get(other), (old @rooms).get(other))
+  }
+
+  // A last match is replaced by one that ends with its player still seated, and by no other.
+  claim every id: Int {
+    if place_in(old @players, id) is some(:playing(at, side)) and at == table {
+      (old @rooms).get(table) is some(played)
+        and if played.is_over() {
+          @last_matches.get(id) is some(kept) and kept.is_of(played, side)
+        } else {
+          identical(@last_matches.get(id), (old @last_matches).get(id))
+        }
+    } else {
+      is_untouched(id, old self, self)
+    }
+  }
 
   people = @rooms.at(table).people()
   for done, (side, id) in people {
@@ -378,8 +435,32 @@ fn Lobby.publish(edit self, edit tx: Tx, table: Int, news: News) {
 }
 
 fn Lobby.remember(edit self, table: Int) {
+  claim identical(self, Lobby { ..old self, last_matches: @last_matches })
+  claim every id: Int {
+    if place_in(@players, id) is some(:playing(at, side)) and at == table {
+      @rooms.get(table) is some(played)
+        and @last_matches.get(id) is some(kept)
+        and kept.is_of(played, side)
+    } else {
+      identical(@last_matches.get(id), (old @last_matches).get(id))
+    }
+  }
+
   finished = @rooms.at(table)
-  for (side, id) in finished.people() { @last_matches.put(id, finished.as_last_match(side)) }
+  people = finished.people()
+  for done, (side, id) in people {
+    invariant every person in people[..done] {
+      @last_matches.get(person.1) is some(kept) and kept.is_of(finished, person.0)
+    }
+
+    invariant every anyone: Int {
+      finished.seats(:eagle, anyone)
+        or finished.seats(:lion, anyone)
+        or identical(@last_matches.get(anyone), (old @last_matches).get(anyone))
+    }
+
+    @last_matches.put(id, finished.as_last_match(side))
+  }
 }
 
 // Drops a table's match, and leaves its players standing.

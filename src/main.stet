@@ -24,6 +24,8 @@ claim never uses bot.choose_bid except [Room.carry_on]
 claim never uses Game.new except [room.open]
 claim never uses Game.back_at except [LastMatch.retry]
 claim never uses room.open_with except [room.open, LastMatch.retry]
+claim never uses LastMatch.retry except [Lobby.retry]
+claim never uses Room.as_last_match except [Lobby.publish]
 
 // A sealed bid can only be read through `stage`, and secrecy.stet covers these ways to it.
 claim never uses Game.stage except [

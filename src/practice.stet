@@ -29,6 +29,25 @@ pub fn LastMatch.retry(
   chosen_skill: Skill?,
   now: MonotonicTime,
 ) -> (Room, News)? {
+  // Any of the match's turns can be retried, and no other.
+  claim (result is none) == (chosen_turn is some(turn) and not (1 <= turn <= @game.turns.size))
+
+  // The player has the same side in the same garden, against the server, and is yet to bid.
+  claim if result is some((room, _)) {
+    room.layout == @layout
+      and room.seats(@side, id)
+      and room.occupant(@side.other()) is :server(_)
+      and room.awaits_bid_of(@side)
+  }
+
+  // It has this match's earlier turns, and stands where this match stood after them.
+  claim if result is some((room, _)) {
+    earlier = room.game.turns
+    earlier.is_prefix_of(@game.turns)
+      and @game.turns.get(earlier.size)?.before == room.game.position
+      and (chosen_turn is none or chosen_turn == earlier.size + 1)
+  }
+
   turn = chosen_turn else review.turn_to_retry(@layout.solution(), @game.turns, @side)
   if not (1 <= turn <= @turn_count()) { return none }
 
@@ -77,4 +96,10 @@ fn Room.advice_for(self, side: Side) -> Advice? {
     :bidding(some(_), _) | :steering(_, _) | :over(_) =>
       panic("a match against the server is always waiting for its player")
   }
+}
+
+// Only claims and proofs use the rest of this file.
+
+pub spec fn LastMatch.is_of(self, room: Room, side: Side) -> Bool {
+  @layout == room.layout and identical(@game, room.game) and @side == side
 }

@@ -66,6 +66,9 @@ fn judge(solution: Solution, turn: Turn) -> Verdict {
 
 // The number of the last turn that began won for a side and didn't end so, or 1 if there's none.
 pub fn turn_to_retry(solution: Solution, turns: [Turn], side: Side) -> Int {
+  require not turns.is_empty()
+  claim 1 <= result <= turns.size
+
   slip = turns.find_last_where(
     turn => solution.is_won(side, turn.before) and not solution.is_won(side, turn.after)
   )

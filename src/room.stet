@@ -97,6 +97,13 @@ pub fn open_with(
   claim result.0.countdown == Countdown { started: now }
   claim every Room.carry_on(_, news) returned _ { result.1 == news }
 
+  // The server doesn't take the match any further before a person has bid.
+  claim if first is :person(_) and game.stage(side) is :bidding(none, _) {
+    result.0.awaits_bid_of(side)
+      and result.0.game.turns == game.turns
+      and result.0.game.position == game.position
+  }
+
   (eagle, lion) = if side == :eagle { (first, second) } else { (second, first) }
   countdown = Countdown { started: now }
   var room = Room { layout, game, eagle, lion, countdown }
@@ -297,6 +304,12 @@ fn Room.carry_on(edit self, edit news: News) {
   claim every viewer: Side {
     if (old self).awaits_bid_of(viewer) {
       news.to(viewer) == (old news).to(viewer) + narration.prompt(old @game, viewer)
+    }
+  }
+
+  claim every viewer: Side {
+    if (old self).awaits_bid_of(viewer) {
+      @awaits_bid_of(viewer) and @game.turns == old @game.turns
     }
   }
 

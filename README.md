@@ -13,6 +13,9 @@ Connect with any line-by-line client, such as `nc 127.0.0.1 9000`, and type `rul
 | `host eagle maze`, `tables`, `join 1` | Play another person |
 | `bid 5`, or `5` | Make your secret bid |
 | `walk left`, `fly right`, `pounce left`, or `wl`, `fr`, `pl` | Move, once you've won the bid |
+| `hint` | See the bids or moves that would force a win, or else the purse that it would take. The server has to have the other seat |
+| `review` | See the review of your last finished match again |
+| `retry 3 fierce` | Play the server from a turn of that match. Both words are optional, and a plain `retry` goes back to where you last let a forced win slip |
 | `look`, `gardens`, `help`, `leave`, `quit` | See the match, the maps or the commands, or go |
 
 A turn looks like this. `G` is the griffin, slashes are paths and `#` is a hedge.
@@ -68,8 +71,16 @@ That each clock is checked on time is only tested, and so are the clock's messag
 
 These stop at the verdicts. Picking out the decisive bids and steps is only tested, and so are the wording and the table's "(start)" line.
 
+**Hints and retries**
+- A hint calls your position won exactly when you could force a win, and then finds exactly the bids or moves that keep it. Otherwise, the purse that it finds is the smallest that would do.
+- A hint is the same whatever the other side's sealed bid is, and changes no bid, position or clock. While a person has the other seat, `hint` is refused and changes nothing in the match.
+- A match that reaches food becomes the last match of those who are still seated, and of nobody else.
+- A retry is of your own last match, on your side and against the server. It has the turns before the one that you named, and the griffin, the purses and the feather are as they were then, with your bid still to make. Starting it changes nobody else's seat, match or last match.
+
+The turn and the skill that a retry defaults to are only tested, and so are the list of turns with a hint, a hint's wording, and that `review` repeats the review. That some purse would always do is tested in every position of every garden.
+
 **Seats**
-- A connection's requests are made as its own player, who can only bid, move, look or leave from their own seat. A request is played at most once, as it was made, and the server only plays its own seats.
+- A connection's requests are made as its own player, who can only bid, move, look, ask for a hint or leave from their own seat. A request is played at most once, as it was made, and the server only plays its own seats.
 - What a match has for a side is queued for the player in that seat, and for nobody else.
 - Every seat belongs to the server or to a player who's still in the lobby, and no match is ever left waiting for the server. It makes only a bounded number of bids and moves in a row, and none is refused.
 
@@ -77,7 +88,7 @@ These stop at the lobby. Noticing that a connection has ended, and writing a pla
 
 ## What's only tested
 - Reading the maps. The solver is compared with a plain version that reads the maps itself, in every position of every garden. Each garden's balance is tested too.
-- That the words are right. A referee follows 360 matches from nothing but what a player is sent, in every garden and against every kind of opponent. It checks the garden, the griffin's place, the purses, the moves on offer, the winner and each verdict and piece of advice against that plain version. It also checks the review of each turn that starts or could end in an open position.
+- That the words are right. A referee follows 360 matches from nothing but what a player is sent, in every garden and against every kind of opponent. It checks the garden, the griffin's place, the purses, the moves on offer, the winner and each verdict and piece of advice against that plain version. It also checks the review of each turn that starts or could end in an open position. It follows 288 retries too, with their hints, and checks the hint on each bid and move in every position.
 - That the lobby's own messages, such as the list of tables, don't give away a sealed bid. This is tried at every turn of 30 matches, with every possible bid.
 - Reading commands, opening the match that was asked for, and that a request gets an answer.
 - That a player who hangs up or is dropped loses their seat, at each point of a turn. The tests include players who act or go at the same moment, and 200 matches at once on real sockets.

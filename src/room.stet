@@ -78,6 +78,12 @@ pub fn open(
   second: Occupant,
   now: MonotonicTime,
 ) -> (Room, News) {
+  claim result.0.layout == layout
+  claim result.0.occupant(side) == first and result.0.occupant(side.other()) == second
+  claim result.0.is_unstuck()
+  claim result.0.countdown == Countdown { started: now }
+  claim every Room.carry_on(_, news) returned _ { result.1 == news }
+
   open_with(layout, Game(layout.garden(), side), side, first, second, now)
 }
 

@@ -1,5 +1,8 @@
 # Notes
 
+## Open question
+**May a player give tokens once their own bid is sealed?** The head-start ticket allows a gift at any time until the bids are revealed, but that clashes with rules 1 and 3. After a bid of 20, any gift would leave a bid that its purse can't pay. Refusing just the gifts that don't cover the bid would tell the opponent about it: a gift of 18 from a purse of 20 would show a bid of 2 at most, and a gift of 20 a bid of 0. So for now every gift from a player who has bid is refused, and the other player may still give. If the owner accepts that leak, only the gifts that don't cover the bid need be refused.
+
 ## Rules that must always hold
 1. The two purses always add up to the same number of tokens, and nobody bids more than they have.
 2. The higher bidder steers, and pays exactly their bid to the other. A tie goes to the holder of the feather, which then changes hands, and only then.
@@ -12,7 +15,9 @@
 9. Neither the clock nor its messages tell anyone, the server included, the amount of a sealed bid.
 10. A hint calls a position won, or names a bid or a move, exactly when I could force a win that way. It's the same whatever the other side's sealed bid is, and changes no bid.
 11. A retry starts exactly where my own match stood at that turn, and never changes another player's match or review.
-12. Nobody is given a hint while a person has the other seat.
+12. No connection is given a hint while a person has the other seat in its match.
+13. A gift moves exactly the tokens named, out of the giver's own purse. A refused one changes nothing.
+14. The review and a retry go by the purses that the first turn was really settled with.
 
 ## Other rules
 - A pounce is two paths in a straight line in one step, over whatever lies between, even food. It can't cross a hedge.
@@ -31,7 +36,9 @@
 - `retry` is refused first for being at a table, then for having no last match, and then for a number that isn't one of its turns, however long. A line such as `retry 2 3` isn't a command, even at a table, as with `play`.
 - `hint` lists every bid or move that keeps a forced win. If there's none, it gives the smallest purse that would force one, with the griffin and the feather where they are. For a move, that's once the bid is paid and a tie has passed the feather on. Outside a match it's answered as `look` is.
 - A review ends by listing the turns in which a hint gave advice, whether or not a win could be forced. A refused hint doesn't count. A retry keeps just the marks of the turns before it.
-- A match between two people has a clock, which its opening and `rules` mention. Each has 2 minutes for each bid and each move, counted from when it falls due. Nothing restarts that: not `look`, `review`, `hint`, a typo, a refused bid or move, or the other side's bid. There's no clock while the server has a seat, including one that it took over.
+- `give` moves tokens to the opponent, who needn't accept them. Either player may give, more than once, and even after the other has bid. The feather stays where it is, and a gift stands if its giver leaves. Both are told of the gift and the purses, and get their question or waiting line again. From then on it's as if the match had started with those purses, so the review has no line for it.
+- A gift is refused first if the server has the other seat, even one that it took over, then if the first turn's bids have been revealed, then for a number below 1 or above the purse, however long, and last if the giver has bid. Only the giver is told, and gets their question or waiting line again. Outside a match `give 5` is answered as `look` is, and without exactly one whole number `give` isn't a command.
+- A match between two people has a clock, which its opening and `rules` mention. Each has 2 minutes for each bid and each move, counted from when it falls due. Nothing restarts that: not `look`, `review`, `hint`, a gift, a typo, a refused bid or move, or the other side's bid. There's no clock while the server has a seat, including one that it took over.
 - With 30 seconds left, a player who is yet to act is warned once, and asked again.
 - A player who runs out of time leaves the table and stays connected, and the match goes on as it does after `leave`. If neither has bid, both leave, and the match is dropped.
 - A connection is closed after an hour in which it has neither sent a line nor been sent one, wherever its player is. It's closed after 10 minutes of silence if it has never gone beyond `help`, `rules` and `gardens`, or has sent half a line.

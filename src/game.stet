@@ -17,6 +17,11 @@ pub spec fn is_legal(garden: Garden, turn: Turn) -> Bool {
     and garden.destination(turn.before.spot, turn.sale().winner, turn.move) == turn.after.spot
 }
 
+// Where a match began, if it has had these turns and now stands at `position`.
+spec fn start_of(turns: [Turn], position: Position) -> Position {
+  turns.first()?.before else position
+}
+
 type Phase = no_bids | one_bid(side: Side, amount: Tokens) | both_bids(Bids)
 
 spec fn Phase.bid_of(self, side: Side) -> Tokens? {
@@ -45,16 +50,20 @@ pub type Game {
   claim @turns.size <= @position.spot
   claim every at in 0..@turns.size { at <= @turns[at].before.spot }
 
-  // The record is a whole match in this garden. It starts at the top with even purses, has no gaps,
-  // and ends where the griffin is now.
-  claim (@turns.first()?.before else @position) is Position { spot: 0, purses }
-    and purses.of(:eagle) == purses.of(:lion)
+  // The record is a whole match in this garden. It starts at the top, has no gaps, and ends where
+  // the griffin is now.
+  claim start_of(@turns, @position).spot == 0
   claim every turn in @turns { is_legal(@garden, turn) }
   claim every at in 1..@turns.size { @turns[at].before == @turns[at - 1].after }
   claim if @turns.last() is some(turn) { turn.after == @position }
 
   // The garden stays the same, and a turn that has been played is never rewritten.
   claim every method { @garden == old @garden and (old @turns).is_prefix_of(@turns) }
+
+  // Only a gift changes the purses that the match starts with.
+  claim every method except [give] {
+    start_of(@turns, @position) == start_of(old @turns, old @position)
+  }
 
   // A bid that has been made stands until the move that ends its turn.
   claim every method except [steer] {
@@ -66,6 +75,7 @@ pub type Game {
 pub fn Game.new(take garden: Garden, feather: Side) -> Game {
   claim result.garden == garden and result.turns.is_empty() and result.phase == :no_bids
   claim result.position.purses.feather == feather
+  claim result.position.purses.of(:eagle) == result.position.purses.of(:lion)
 
   Game { garden, position: Position { spot: 0, purses: Purses.even(feather) } }
 }
@@ -123,6 +133,21 @@ pub type Refusal =
   | cannot_afford
   | not_steering
   | no_such_move
+  | too_late_to_give
+  | gift_out_of_range
+  | giver_has_bid
+
+// Moves tokens from a side's purse to the other's, as if the match had started that way.
+pub fn Game.give(edit self, side: Side, amount: Int) fails Refusal {
+  if not @turns.is_empty() or @phase is :both_bids(_) { fail Refusal.too_late_to_give }
+  purses = @position.purses
+  if not (1 <= amount <= purses.of(side)) { fail Refusal.gift_out_of_range }
+
+  // A sealed bid has to stay covered. Allowing just the gifts that leave it so would tell the other
+  // side how high it can be, so the amount of the bid has no say.
+  if @phase is :one_bid(bidder, _) and bidder == side { fail Refusal.giver_has_bid }
+  @position.purses = Purses.giving(side, purses.of(side) - amount, purses.feather)
+}
 
 pub fn Game.bid(edit self, side: Side, amount: Int) fails Refusal {
   // Each side gets one bid a turn, of anything from nothing to its whole purse.

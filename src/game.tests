@@ -48,3 +48,38 @@ test "the food decides the winner, whoever steered there" {
   expect game.bid(:eagle, 0) fails :match_over
   expect game.steer(:eagle, walk_left) fails :match_over
 }
+
+test "either side can give, up to its whole purse, and the feather stays" {
+  var game = new_game()
+  game.give(:lion, 5)
+  game.give(:eagle, 2)
+  expect game.position.purses == Purses { eagle: 23, feather: :lion }
+  expect game.give(:lion, each(Int.min_value(), 0, 18, Int.max_value())) fails :gift_out_of_range
+
+  game.give(:lion, 17)
+  expect game.position.purses == Purses { eagle: 40, feather: :lion }
+}
+
+test "the first turn is settled and recorded with the purses that the gifts left" {
+  var game = new_game()
+  game.bid(:eagle, 7)
+  game.give(:lion, 5)
+  expect game.bid(:lion, 16) fails :cannot_afford
+  game.bid(:lion, 7)
+  expect game.give(each(Side.all), each(0, 1)) fails :too_late_to_give
+
+  turn = game.steer(:lion, walk_left)
+  expect turn.before.purses == Purses { eagle: 25, feather: :lion }
+  expect turn.after.purses == Purses { eagle: 32, feather: :eagle }
+  expect game.give(:eagle, 1) fails :too_late_to_give
+  expect game.back_at(1).position == turn.before
+}
+
+test "a side that has bid can't give, whatever its bid would leave" {
+  side = each(Side.all)
+  var game = new_game()
+  game.bid(side, each(0, 7, 20))
+  expect game.give(side, each(1, 13, 14, 20)) fails :giver_has_bid
+  expect game.give(side, 21) fails :gift_out_of_range
+  expect game.position == new_game().position
+}

@@ -52,10 +52,13 @@ pub fn ending(game: Game, winner: Side, viewer: Side) -> Text {
 }
 
 pub table excuse(refusal: Refusal) -> Str {
-  :match_over    => "The match is over."
-  :already_bid   => "You've already bid this turn."
-  :below_zero    => "You can't bid less than 0."
-  :cannot_afford => "You can't bid that much."
-  :not_steering  => "You have to win the bid before you can move."
-  :no_such_move  => "You can't make that move from here."
+  :match_over        => "The match is over."
+  :already_bid       => "You've already bid this turn."
+  :below_zero        => "You can't bid less than 0."
+  :cannot_afford     => "You can't bid that much."
+  :not_steering      => "You have to win the bid before you can move."
+  :no_such_move      => "You can't make that move from here."
+  :too_late_to_give  => "It's too late to give tokens."
+  :gift_out_of_range => "A gift is from 1 token up to your whole purse."
+  :giver_has_bid     => "You can't give tokens once you've bid."
 }

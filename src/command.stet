@@ -40,6 +40,7 @@ fn parse_request(words: [Str]) -> Request? {
     }
     ["join", table] => :join(try table.to_int())
     ["retry", ..] => parse_retry(words[1..])
+    ["give", amount] => :give(try parse_count(amount))
     ["tables"] => :tables
     ["look"] => :look
     ["hint"] => :hint
@@ -61,7 +62,7 @@ fn parse_request(words: [Str]) -> Request? {
 fn parse_retry(words: [Str]) -> Request? {
   var turn: Int? = none, skill: Skill? = none
   for word in words {
-    if turn is none and parse_turn(word) is some(number) {
+    if turn is none and parse_count(word) is some(number) {
       turn = number
     } else if skill is none and Skill.from_name(word) is some(named) {
       skill = named
@@ -73,8 +74,9 @@ fn parse_retry(words: [Str]) -> Request? {
   :retry(turn, skill)
 }
 
-// A number that's too long to fit is refused like any other that isn't one of the match's turns.
-fn parse_turn(word: Str) -> Int? {
+// Reads a turn or a gift. A number that's too long to fit is refused like any other that's out of
+// range.
+fn parse_count(word: Str) -> Int? {
   word.parse_int() catch reason {
     if reason is :malformed { return none }
     Int.max_value()

@@ -13,6 +13,9 @@ expect parse("retry") == :request(:retry(none, none))
 expect parse(each("retry 3 fierce", "Retry FIERCE 3")) == :request(:retry(3, :fierce))
 expect parse(each("retry -", "retry 1.5", "retry 99999999999999999999x", "retry maze")) is none
 
+expect parse(each("give 5", " GIVE  5")) == :request(:give(5))
+expect parse(each("give -", "give 1.5", "give 99999999999999999999x", "give left")) is none
+
 expect parse([0xff, 0xfe]) is none
 
 test "every move can be typed as it's offered" {

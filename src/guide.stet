@@ -21,6 +21,8 @@ pub const help = """
   bid 5, or just 5               make your secret bid
   walk, fly or pounce, then left or right
                                  move, as in 'fly left', or just 'fl'
+  give 5                         give another player a head start from your
+                                 purse, before you make your first bid
   look                           show the match again
   hint                           get advice, when you're playing the server
   leave                          give up your seat, which the server takes over
@@ -47,6 +49,9 @@ pub const rules = """
 
   Against another player, there's a clock. You have {time_allowed / 1m} minutes for each bid and
   each move, and if you run out of time, the server takes your seat.
+
+  You can also give that player a head start. Until you make your first bid,
+  'give 5' moves 5 tokens from your purse to theirs.
 
   Afterward, the server reviews the bids that decided the match.
 

@@ -26,6 +26,7 @@ pub type Request =
   | retry(turn: Int?, skill: Skill?)
   | tables
   | act(Action)
+  | give(amount: Int)
   | look
   | hint
   | review
@@ -206,17 +207,21 @@ pub fn Lobby.handle(edit self, edit tx: Tx, id: Int, request: Request, now: Mono
       news = @rooms.at_to_edit(table).act(side, action, now)
       @publish(edit tx, table, news)
     }
+    (:give(amount), :playing(table, side)) => {
+      news = @rooms.at_to_edit(table).give(side, amount)
+      @publish(edit tx, table, news)
+    }
     (:look, :playing(table, side)) => @tell(edit tx, id, @rooms.at(table).look(side))
     (:hint, :playing(table, side)) => {
       reply = @rooms.at_to_edit(table).hint(side)
       @tell(edit tx, id, reply)
     }
-    (:act(_) | :look | :hint, :hosting(table)) => @tell(edit tx, id, waiting_at(table))
+    (:act(_) | :give(_) | :look | :hint, :hosting(table)) => @tell(edit tx, id, waiting_at(table))
     (:leave, :hosting(_) | :playing(_, _)) => {
       @vacate(edit tx, id, :left)
       @tell(edit tx, id, "You leave the table.\n")
     }
-    (:act(_) | :look | :hint | :leave, :standing) =>
+    (:act(_) | :give(_) | :look | :hint | :leave, :standing) =>
       @tell(edit tx, id, "You aren't in a match. Type 'play' to start one.\n")
   }
 }

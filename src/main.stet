@@ -33,6 +33,7 @@ claim never uses Game.stage except [
   Room.look,
   Room.hint,
   Room.act,
+  Room.give,
   Room.hand_to_server,
   Room.overdue,
   Room.warn,

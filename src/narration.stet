@@ -30,6 +30,10 @@ pub fn prompt(game: Game, viewer: Side) -> Text {
   }
 }
 
+pub fn gift(giver: Side, amount: Int, purses: Purses) -> Text {
+  "The {giver.name} gives {amount} to the {giver.other().name}.\n{purses_line(purses)}"
+}
+
 pub fn auction(bids: Bids, sale: Sale) -> Text {
   winner = sale.winner.name
   price = bids.of(sale.winner)

@@ -188,6 +188,25 @@ pub fn Room.act(edit self, side: Side, action: Action, now: MonotonicTime) -> Ne
   news
 }
 
+const no_gifts = "Gifts are only for matches between two people.\n"
+
+pub fn Room.give(edit self, side: Side, amount: Int) -> News {
+  var news = News {}
+  if @occupant(side.other()) is :server(_) {
+    news.to(side).add(no_gifts + narration.prompt(@game, side))
+    return news
+  }
+
+  @game.give(side, amount) catch refusal {
+    news.to(side).add("{narration.excuse(refusal)}\n{narration.prompt(@game, side)}")
+    return news
+  }
+
+  news.tell_both(narration.gift(side, amount, @game.position.purses))
+  for viewer in Side.all { news.to(viewer).add(narration.prompt(@game, viewer)) }
+  news
+}
+
 // A bid that was made before its player left still stands.
 pub fn Room.hand_to_server(edit self, side: Side, why: Departure) -> News {
   claim @occupant(side) == :server(:gentle)

@@ -17,6 +17,7 @@ type Step =
   | join_latest
   | retry(SmallTurn?, Skill?)
   | bid(SmallBid)
+  | give(SmallBid)
   | steer(Move)
   | finish_turn
   | look
@@ -55,6 +56,7 @@ fn requests(state: Lobby, step: Step) -> List<Request> {
     :join_latest => [:join(state.last_table)]
     :retry(turn, skill) => [:retry(turn, skill)]
     :bid(amount) => [:act(:bid(amount))]
+    :give(amount) => [:give(amount)]
     :steer(move) => [:act(:steer(move))]
     :finish_turn => [
       :act(:bid(3)),
@@ -220,7 +222,8 @@ test "all that a player is sent in a match agrees with a plain model of that gar
     for player in 0..if rival == :stays { 2 } else { 1 } {
       own = if player == 0 { side } else { side.other() }
       expect sitting.sent[player].contains("The match is in the {layout.name}, ")
-      turns = referee.check_match(edit model, sitting.sent[player], own.name, side.name)
+      turns =
+        referee.check_match(edit model, sitting.sent[player], own.name, model.start(side.name))
       expect choices_in(turns, own) == typed[player]
     }
   }
@@ -252,7 +255,7 @@ test "retry after retry goes on from its turn as the model says, with its hints 
     var sitting = Sitting(layout, side, rival)
     if rival == :leaves { sitting.say(1, "leave") }
     sitting.finish_with_hints(edit rng)
-    var turns = referee.check_match(edit model, sitting.sent[0], side.name, side.name)
+    var turns = referee.check_match(edit model, sitting.sent[0], side.name, model.start(side.name))
     var skill = if rival == :fierce { Skill.fierce } else { Skill.gentle }
     other_review = sitting.reply_to(1, "review")
 
@@ -273,10 +276,51 @@ test "retry after retry goes on from its turn as the model says, with its hints 
         .starts_with("The match is in the {layout.name}, against the {skill.name} server.\n/")
       sitting.finish_with_hints(edit rng)
       sent = copy sitting.sent[0]
-      turns = referee.check_match(edit model, sent, side.name, side.name, turns[..turn - 1])
+      from = copy turns[turn - 1].before
+      turns = referee.check_match(edit model, sent, side.name, from, turns[..turn - 1])
       expect sent.contains("\n\n{sitting.reply_to(0, "review")}Type 'retry' ")
       expect sitting.sent[1] == "" and sitting.reply_to(1, "review") == other_review
     }
+  }
+}
+
+test "a match with gifts, its review and a retry go by the purses that the model is left with" {
+  layout = each(Layout.all)
+  var model = Model(layout.picture), rng = random.new(5)
+  for round in 0..40 {
+    sides = [Side.all[round % 2], Side.all[round % 2].other()]
+    var sitting = Sitting(layout, sides[0], :stays), state = model.start(sides[0].name)
+
+    // One player bids partway through the gifts, some of which are out of range.
+    (bidder, bids_before) = (rng.below(2), rng.below(8))
+    for attempt in 0..6 {
+      if attempt == bids_before {
+        sitting.say(bidder, "{rng.below(1 + state.purse(sides[bidder].name))}")
+      }
+
+      giver = rng.below(2)
+      purse = state.purse(sides[giver].name)
+      amount = [0, 1, 1 + rng.below(6), rng.below(41), purse, purse + 1][rng.below(6)]
+      heard = sitting.sent[1 - giver].size
+      sitting.say(giver, "give {amount}")
+      is_made = 1 <= amount <= purse and not (giver == bidder and attempt >= bids_before)
+      expect (sitting.sent[1 - giver].size > heard) == is_made
+      if is_made { state = state.after_gift(sides[giver].name, amount) }
+    }
+
+    stayers = if round % 4 < 2 { 2 } else { 1 }
+    if stayers == 1 { sitting.say(1, "leave") }
+    while not sitting.is_over() { _ = sitting.answer(edit rng) }
+    even = model.start(sides[0].name)
+    for player in 0..stayers {
+      turns = referee.check_match(edit model, sitting.sent[player], sides[player].name, even)
+      expect turns[0].before == state
+    }
+
+    sitting.sent = ["", ""]
+    sitting.say(0, "retry 1")
+    sitting.finish_with_hints(edit rng)
+    _ = referee.check_match(edit model, sitting.sent[0], sides[0].name, state)
   }
 }
 
@@ -288,7 +332,7 @@ test "whatever two players do, each is warned at 1:30 and out at 2:00" (seed: u6
   while not sitting.is_over() {
     for _ in 0..[0, 1, 29, 89, 90, 119, 120][rng.below(7)] {
       if rng.below(10) == 0 {
-        sitting.say(rng.below(2), ["look", "-1", "41", "hint"][rng.below(4)])
+        sitting.say(rng.below(2), ["look", "-1", "41", "hint", "give 1"][rng.below(5)])
       }
 
       questions = [0, 1].map(player => sitting.question(player).map(question => "{question}?\n"))
@@ -332,6 +376,8 @@ fn overheard(sitting: Sitting, viewer: Int, amount: Int) -> Text {
     world.say(bidder, line)
   }
 
+  for gift in [20, 10, 1] { world.say(bidder, "give {gift}") }
+  world.say(viewer, "give 3")
   world.say(bidder, "0")
   onlooker = world.lobby.arrive()
   for request in [Request.look, :tables, :join(1), :act(:bid(0))] {

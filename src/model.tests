@@ -20,6 +20,11 @@ pub fn State.auction(self, eagle: Int, lion: Int) -> (Text, State) {
   (if steers { "eagle" } else { "lion" }, paid)
 }
 
+// The state once `giver` has given the other side `amount` tokens.
+pub fn State.after_gift(self, giver: Str, amount: Int) -> State {
+  State { ..self, eagle: if giver == "eagle" { @eagle - amount } else { @eagle + amount } }
+}
+
 pub fn rival(side: Str) -> Text {
   if side == "eagle" { "lion" } else { "eagle" }
 }

@@ -10,18 +10,18 @@ pub data Played {
   has_hint: Bool = false,
 }
 
-// Checks all that `side` was sent in a whole match, and returns its turns. A retry starts with the
-// `earlier` ones already played.
+// Checks all that `side` was sent in a whole match that opens at `start`, and returns its turns. A
+// retry starts with the `earlier` ones already played.
 pub fn check_match(
   edit model: Model,
   sent: Str,
   side: Str,
-  feather: Str,
+  start: State,
   earlier: [Played] = [],
 ) -> List<Played> {
   (play, some(review)) = sent.cut_text("REVIEW\n") else panic("there's no review in: {sent}")
   var turns = copy earlier
-  var before = earlier.last()?.step.after else model.start(feather), now = copy before
+  var before = copy start, now = copy start
   var bids = (0, 0), mover = "", top_line = 0, has_hint = false
   for number, line in play.lines() {
     if line.starts_with("Turn ") {
@@ -38,6 +38,12 @@ pub fn check_match(
         == "Purses: eagle {now.eagle}, lion {40 - now.eagle}. The {now.feather} has the feather."
     } else if line.starts_with("Your bid") {
       expect mover == "" and line == "Your bid, 0 to {now.purse(side)}?"
+    } else if line.words().list() is ["The", giver, "gives", number_given, ..] {
+      amount = number_given.to_int() else panic("that isn't a gift: {line}")
+      expect line == "The {giver} gives {amount} to the {rival(giver)}."
+      expect turns.is_empty() and mover == "" and 1 <= amount <= now.purse(giver)
+      now = now.after_gift(giver, amount)
+      before = now
     } else if line.starts_with("Bids: ") {
       bids = read_bids(line)
       expect mover == "" and bids.0 <= now.purse("eagle") and bids.1 <= now.purse("lion")

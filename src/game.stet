@@ -137,15 +137,38 @@ pub type Refusal =
   | gift_out_of_range
   | giver_has_bid
 
+// `now` is `was`, but for `amount` tokens that have gone from the giver's purse to the other.
+pub spec fn is_gift(was: Game, now: Game, giver: Side, amount: Int) -> Bool {
+  (before, after) = (was.position.purses, now.position.purses)
+  after.of(giver) == before.of(giver) - amount
+    and after.of(giver.other()) == before.of(giver.other()) + amount
+    and after.feather == before.feather
+    and identical(now, Game { ..was, position: Position { ..was.position, purses: after } })
+}
+
 // Moves tokens from a side's purse to the other's, as if the match had started that way.
 pub fn Game.give(edit self, side: Side, amount: Int) fails Refusal {
-  if not @turns.is_empty() or @phase is :both_bids(_) { fail Refusal.too_late_to_give }
+  // A side that's yet to make its first bid may give anything from 1 token to its whole purse.
+  claim succeeds
+    == (@turns.is_empty()
+      and (old self).stage(side) is :bidding(none, _)
+      and 1 <= amount <= old @position.purses.of(side))
+  claim if fails { identical(self, old self) }
+
+  // Exactly that many tokens change hands, and nothing else changes.
+  claim if succeeds { is_gift(old self, self, side, amount) }
+
+  // Nobody is left poorer by the other side's gift.
+  claim @position.purses.of(side.other()) >= old @position.purses.of(side.other())
+
+  if not @turns.is_empty() { fail Refusal.too_late_to_give }
+  :bidding(own, _) = @stage(side) else fail Refusal.too_late_to_give
   purses = @position.purses
   if not (1 <= amount <= purses.of(side)) { fail Refusal.gift_out_of_range }
 
   // A sealed bid has to stay covered. Allowing just the gifts that leave it so would tell the other
   // side how high it can be, so the amount of the bid has no say.
-  if @phase is :one_bid(bidder, _) and bidder == side { fail Refusal.giver_has_bid }
+  if own is not none { fail Refusal.giver_has_bid }
   @position.purses = Purses.giving(side, purses.of(side) - amount, purses.feather)
 }
 

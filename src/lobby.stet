@@ -168,6 +168,10 @@ pub fn Lobby.handle(edit self, edit tx: Tx, id: Int, request: Request, now: Mono
     at.seats(side, id) and request == :act(action) and Room.act never called
   }
 
+  claim before Room.give(at, side, amount) {
+    at.seats(side, id) and request == :give(amount) and Room.give never called
+  }
+
   claim before Room.look(at, side) { at.seats(side, id) and request == :look }
   claim before Room.hint(at, side) { at.seats(side, id) and request == :hint }
   claim before Lobby.vacate(_, _, leaver, _) { leaver == id and request == :leave }
@@ -183,6 +187,11 @@ pub fn Lobby.handle(edit self, edit tx: Tx, id: Int, request: Request, now: Mono
   claim every Room.look(_, _) returned view { is_told(id, view, old @players, @players) }
   claim every Room.hint(_, _) returned reply { is_told(id, reply, old @players, @players) }
   claim every Room.act(_, _, _, _) returned news {
+    place_in(old @players, id) is some(:playing(table, _))
+      and is_delivered(news, table, old @players, @players)
+  }
+
+  claim every Room.give(_, _, _) returned news {
     place_in(old @players, id) is some(:playing(table, _))
       and is_delivered(news, table, old @players, @players)
   }

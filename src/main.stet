@@ -14,9 +14,10 @@ import ./room { LastMatch, Room }
 import ./talk
 import ./timekeeper
 
-// Every bid and move goes through a function whose claims say whose it may be.
+// Every bid, move and gift goes through a function whose claims say whose it may be.
 claim never uses Game.bid except [Room.act, Room.carry_on]
 claim never uses Game.steer except [Room.act, Room.carry_on]
+claim never uses Game.give except [Room.give]
 claim never uses bot.choose_bid except [Room.carry_on]
 
 // A match can't be started over, which would take back its bids and turns. A retry is a new match,
@@ -41,6 +42,7 @@ claim never uses Game.stage except [
 
 // A seat is only used by way of the lobby, whose claims say that it's the player's own.
 claim never uses Room.act except [Lobby.handle]
+claim never uses Room.give except [Lobby.handle]
 claim never uses Room.look except [Lobby.handle]
 claim never uses Room.hint except [Lobby.handle]
 claim never uses Room.hand_to_server except [Lobby.vacate]

@@ -5,7 +5,7 @@ import ./advice { Advice }
 import ./bidding { Side, Tokens }
 import ./bot { Skill }
 import ./drawing
-import ./game { Game }
+import ./game { Game, is_gift }
 import ./garden { Move }
 import ./layouts { Layout }
 import ./narration
@@ -191,6 +191,21 @@ pub fn Room.act(edit self, side: Side, action: Action, now: MonotonicTime) -> Ne
 const no_gifts = "Gifts are only for matches between two people.\n"
 
 pub fn Room.give(edit self, side: Side, amount: Int) -> News {
+  // A gift that's allowed is made as it was named, and both sides are told. Any other changes
+  // nothing, and the other side doesn't hear of it.
+  claim if (old self).allows_gift(side, amount) {
+    is_gift(old @game, @game, side, amount) and every viewer: Side {
+      result.to(viewer)
+        == narration.gift(side, amount, @game.position.purses) + narration.prompt(@game, viewer)
+    }
+  } else {
+    identical(self, old self) and result.to(side.other()) == ""
+  }
+
+  // The clock runs on, and the same bids are due.
+  claim @countdown == old @countdown
+  claim every viewer: Side { @game.stage(viewer) == (old @game).stage(viewer) }
+
   var news = News {}
   if @occupant(side.other()) is :server(_) {
     news.to(side).add(no_gifts + narration.prompt(@game, side))
@@ -425,6 +440,15 @@ spec fn Room.awaits(self, side: Side) -> Bool {
 // A person has that seat, and is yet to bid in this turn.
 fn Room.awaits_bid_of(self, side: Side) -> Bool {
   @occupant(side) is :person(_) and @game.stage(side) is :bidding(none, _)
+}
+
+// A person has the other seat, and this side is yet to make its first bid, and has that many
+// tokens.
+spec fn Room.allows_gift(self, side: Side, amount: Int) -> Bool {
+  @occupant(side.other()) is :person(_)
+    and @game.turns.is_empty()
+    and @game.stage(side) is :bidding(none, _)
+    and 1 <= amount <= @game.position.purses.of(side)
 }
 
 // What `viewer` is told when the server's play takes the match from `was` to `now`: any bids that

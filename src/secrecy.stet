@@ -63,6 +63,17 @@ pub fn acting_hides_a_sealed_bid(
   one.act(side, action, now).to(worlds.viewer) == another.act(side, action, now).to(worlds.viewer)
 }
 
+// This covers any gift by either side. It leaves the same purses in both worlds, so nothing that's
+// said of them later can give the bid away either.
+pub fn giving_hides_a_sealed_bid(worlds: Worlds, side: Side, amount: Int) -> Bool {
+  proved require worlds.are_possible()
+  claim succeeds and result
+
+  var (one, another) = worlds.sealed()
+  one.give(side, amount).to(worlds.viewer) == another.give(side, amount).to(worlds.viewer)
+    and one.game.position == another.game.position
+}
+
 pub fn leaving_hides_a_sealed_bid(worlds: Worlds, why: Departure) -> Bool {
   proved require worlds.are_possible()
   claim succeeds and result

@@ -38,7 +38,7 @@ type Place = standing | hosting(table: Int) | playing(table: Int, side: Side)
 data Offer { host: Int, side: Side, layout: Layout }
 
 // An outbox needs no limit. A client that stops reading isn't read from either, and its match soon
-// has to wait for it.
+// has to wait for it. Its opponent's gifts stop too, once that purse is empty.
 type Player { place: Place = :standing, outbox: Text = "" }
 
 pub type Lobby {

@@ -54,7 +54,7 @@ fn flood(port: net.Port, burst: Str) {
 fn bursts() -> List<Text> {
   lines = ["", "x", "help", "rules", "gardens", "tables", "look", "41", "wl", "leave\nplay maze"]
   practice = ["hint", "review", "leave\nretry"]
-  (lines[..] + practice).map(line => "{line.pad_end(50)}\n".repeat(2000))
+  (lines[..] + practice + ["give 1"]).map(line => "{line.pad_end(50)}\n".repeat(2000))
 }
 
 fn main() {

@@ -11,6 +11,7 @@ Connect with any line-by-line client, such as `nc 127.0.0.1 9000`, and type `rul
 |-|-|
 | `play lion patio fierce` | Play the server. Each word is optional: `eagle` or `lion`; `patio`, `orchard` or `maze`; `gentle` or `fierce` |
 | `host eagle maze`, `tables`, `join 1` | Play another person |
+| `give 5` | Give the other person a head start of 5 tokens from your purse. You can do that until you make your first bid |
 | `bid 5`, or `5` | Make your secret bid |
 | `walk left`, `fly right`, `pounce left`, or `wl`, `fr`, `pl` | Move, once you've won the bid |
 | `hint` | See the bids or moves that would force a win, or else the purse that it would take. The server has to have the other seat |
@@ -35,9 +36,11 @@ A turn looks like this. `G` is the griffin, slashes are paths and `#` is a hedge
     Purses: eagle 20, lion 20. The lion has the feather.
     Your bid, 0 to 20?
 
-In every garden, whoever starts with the feather can force a win, but only just. Against the server that's you, so even the fierce one can be beaten.
+In every garden, with even purses, whoever starts with the feather can force a win, but only just. Against the server that's you, so even the fierce one can be beaten. Between two people it's the one who joins, and a gift can even that out. The match, its review and any retry then go by the new purses.
 
 Against another person, you have 2 minutes for each bid and each move, with a warning when 30 seconds are left. If you run out of time, the server takes your seat. A connection that's quiet for an hour is closed.
+
+A hint is only refused in the match against a person. Someone who is playing you could still get hints on a second connection, or reread an old review.
 
 There are no accounts and no encryption, and nothing is saved. Anyone who can reach the port can play.
 
@@ -45,13 +48,13 @@ There are no accounts and no encryption, and nothing is saved. Anyone who can re
 The proofs don't rule out a panic, or running out of memory. Either would end a player's connection, or hold up their match's clock.
 
 **The auction and the moves**
-- The purses start even and always add up to 40, and nobody bids more than they have.
+- The purses are even before any gift, and always add up to 40, and nobody bids more than they have.
 - The higher bidder wins and pays exactly their bid. A tie goes to the feather's holder, and the feather changes hands then and only then.
 - Each side gets one bid a turn, and the bids that are settled are the ones that were made. A bid stands even if its player leaves.
 - Only the winner of the bid moves, and may make exactly the moves that the map allows their half. Only the eagle flies, and only the lion pounces. No move leads back, and there's always a move until the griffin reaches food.
 
 **Sealed bids**
-- Until you've bid, the words that your match has for you are the same whatever the other side bid. That holds in every garden and at every turn: when they bid, when you look, when either of you is refused, when they leave, when the clock warns you, and when the bid is the server's.
+- Until you've bid, the words that your match has for you are the same whatever the other side bid. That holds in every garden and at every turn: when they bid, when you look, when either of you is refused, when either of you gives tokens or tries to, when they leave, when the clock warns you, and when the bid is the server's.
 - The times at which you're warned and run out of time don't depend on their bid either.
 - Each bid that the server makes is the one answer that its bot gave, knowing just the garden, its own seat and skill, and the position. That includes a server that takes over a seat after you've bid.
 
@@ -62,6 +65,14 @@ These proofs say nothing of how long a reply takes. The first compares two world
 - When a match's clock is checked, whoever has had 2 minutes and still hasn't acted loses their seat. The clock takes nobody else's, and only drops a match if that's true of both.
 
 That each clock is checked on time is only tested, and so are the clock's messages and that the warning comes once, with 30 seconds left.
+
+**Gifts**
+- A gift is made exactly when a person has the other seat, the giver is yet to make their first bid, and it's from 1 token up to their whole purse.
+- It moves exactly the tokens named from the giver's purse to the other, and both sides are told. It changes no bid, and leaves the feather and the clock alone.
+- A refused gift changes nothing, and the other side isn't told.
+- Only a gift changes the purses that a match starts with. The first turn is recorded with the purses that it was settled with, and the review and a retry go by that record.
+
+The wording, and which reason a refusal gives, are only tested.
 
 **The review**
 - The record of a match is an unbroken chain of legal turns in its garden, from the start to where the griffin is.
@@ -80,7 +91,7 @@ These stop at the verdicts. Picking out the decisive bids and steps is only test
 The turn and the skill that a retry defaults to are only tested, and so are the list of turns with a hint, a hint's wording, and that `review` repeats the review. That some purse would always do is tested in every position of every garden.
 
 **Seats**
-- A connection's requests are made as its own player, who can only bid, move, look, ask for a hint or leave from their own seat. A request is played at most once, as it was made, and the server only plays its own seats.
+- A connection's requests are made as its own player, who can only bid, move, give, look, ask for a hint or leave from their own seat. A request is played at most once, as it was made, and the server only plays its own seats.
 - What a match has for a side is queued for the player in that seat, and for nobody else.
 - Every seat belongs to the server or to a player who's still in the lobby, and no match is ever left waiting for the server. It makes only a bounded number of bids and moves in a row, and none is refused.
 
@@ -88,7 +99,7 @@ These stop at the lobby. Noticing that a connection has ended, and writing a pla
 
 ## What's only tested
 - Reading the maps. The solver is compared with a plain version that reads the maps itself, in every position of every garden. Each garden's balance is tested too.
-- That the words are right. A referee follows 360 matches from nothing but what a player is sent, in every garden and against every kind of opponent. It checks the garden, the griffin's place, the purses, the moves on offer, the winner and each verdict and piece of advice against that plain version. It also checks the review of each turn that starts or could end in an open position. It follows 288 retries too, with their hints, and checks the hint on each bid and move in every position.
+- That the words are right. A referee follows 360 matches from nothing but what a player is sent, in every garden and against every kind of opponent. It checks the garden, the griffin's place, the purses, the moves on offer, the winner and each verdict and piece of advice against that plain version. It also checks the review of each turn that starts or could end in an open position. It follows 288 retries too, with their hints, and checks the hint on each bid and move in every position. And it follows 120 matches in which both players try gifts, and a retry of each.
 - That the lobby's own messages, such as the list of tables, don't give away a sealed bid. This is tried at every turn of 30 matches, with every possible bid.
 - Reading commands, opening the match that was asked for, and that a request gets an answer.
 - That a player who hangs up or is dropped loses their seat, at each point of a turn. The tests include players who act or go at the same moment, and 200 matches at once on real sockets.

@@ -45,7 +45,9 @@ A hint is only refused in the match against a person. Someone who is playing you
 There are no accounts and no encryption, and nothing is saved. Anyone who can reach the port can play.
 
 ## What's proved
-The proofs don't rule out a panic, or running out of memory. Either would end a player's connection, or hold up their match's clock.
+Two gaps apply to all of these rules:
+- The proofs say what a bid, a move, a gift or any other request does once it's acted on. That what you type is read correctly, and is acted on at all, is only tested.
+- They don't rule out a panic, or running out of memory. Either would end a player's connection, or hold up their match's clock.
 
 **The auction and the moves**
 - The purses are even before any gift, and always add up to 40, and nobody bids more than they have.
@@ -54,11 +56,11 @@ The proofs don't rule out a panic, or running out of memory. Either would end a 
 - Only the winner of the bid moves, and may make exactly the moves that the map allows their half. Only the eagle flies, and only the lion pounces. No move leads back, and there's always a move until the griffin reaches food.
 
 **Sealed bids**
-- Until you've bid, the words that your match has for you are the same whatever the other side bid. That holds in every garden and at every turn: when they bid, when you look, when either of you is refused, when either of you gives tokens or tries to, when they leave, when the clock warns you, and when the bid is the server's.
+- Until you've bid, what the match tells you is the same whatever the other side bid. That holds in every garden and at every turn: when they bid, when you look, when either of you is refused, when either of you gives tokens or tries to, when they leave, when the clock warns you, and when the bid is the server's.
 - The times at which you're warned and run out of time don't depend on their bid either.
-- Each bid that the server makes is the one answer that its bot gave, knowing just the garden, its own seat and skill, and the position. That includes a server that takes over a seat after you've bid.
+- The server chooses its bid knowing just the garden, its own side and skill, and where the griffin, the tokens and the feather are. That holds even if it takes over a seat after you've bid.
 
-These proofs say nothing of how long a reply takes. The first compares two worlds for each thing that can happen in a match, in src/secrecy.stet, so a new kind of event needs a case there.
+These proofs say nothing of how long a reply takes. The first is proved for one kind of event at a time, in src/secrecy.stet, so a new kind needs a case there.
 
 **The clock**
 - In a match between two people, a bid or a move that falls due starts with a fresh clock. Nothing restarts it until that bid or move is made.
@@ -76,11 +78,11 @@ The wording, and which reason a refusal gives, are only tested.
 
 **The review**
 - The record of a match is an unbroken chain of legal turns in its garden, from the start to where the griffin is.
-- When a match ends, both sides' news has the review of that record, by that garden's solution. Each turn is judged once, in order.
+- When a match ends, both sides get the review of that record. Each turn is judged once, in order, in the garden where it was played.
 - The verdict on a position is "won" for a side exactly when that side could force a win, and never for both. The bids and moves that are found as advice are exactly those that would have kept the win.
 - The fierce server's bid or move never gives up a forced win.
 
-These stop at the verdicts. Picking out the decisive bids and steps is only tested, and so are the wording and the table's "(start)" line.
+The verdicts are proved, but writing them out is only tested. That includes putting the right verdict on each line of the table, and picking out the decisive bids and steps.
 
 **Hints and retries**
 - A hint calls your position won exactly when you could force a win, and then finds exactly the bids or moves that keep it. Otherwise, the purse that it finds is the smallest that would do.
@@ -88,20 +90,20 @@ These stop at the verdicts. Picking out the decisive bids and steps is only test
 - A match that reaches food becomes the last match of those who are still seated, and of nobody else.
 - A retry is of your own last match, on your side and against the server. It has the turns before the one that you named, and the griffin, the purses and the feather are as they were then, with your bid still to make. Starting it changes nobody else's seat, match or last match.
 
-The turn and the skill that a retry defaults to are only tested, and so are the list of turns with a hint, a hint's wording, and that `review` repeats the review. That some purse would always do is tested in every position of every garden.
+Whether a retry's server is gentle or fierce is only tested, even when you name one. So are the turn that a plain `retry` chooses, the list of turns with a hint, a hint's wording, and that `review` repeats the review. That a hint can always name a purse that would do is tested in every position of every garden.
 
 **Seats**
-- A connection's requests are made as its own player, who can only bid, move, give, look, ask for a hint or leave from their own seat. A request is played at most once, as it was made, and the server only plays its own seats.
-- What a match has for a side is queued for the player in that seat, and for nobody else.
-- Every seat belongs to the server or to a player who's still in the lobby, and no match is ever left waiting for the server. It makes only a bounded number of bids and moves in a row, and none is refused.
+- You can only bid, move, give, look, ask for a hint or leave from your own seat. A bid, a move or a gift is played at most once, as you asked for it, and the server only plays its own seats.
+- A message for one side is queued for the player in that seat, and for nobody else.
+- No seat stays with a player who is known to have gone, and no match is ever left waiting for the server. The server's bids and moves are always legal, and it can't play on forever.
 
-These stop at the lobby. Noticing that a connection has ended, and writing a player's queue to their socket, are only tested.
+Noticing that a connection has ended, and sending a player their queued messages, are only tested.
 
 ## What's only tested
 - Reading the maps. The solver is compared with a plain version that reads the maps itself, in every position of every garden. Each garden's balance is tested too.
 - That the words are right. A referee follows 360 matches from nothing but what a player is sent, in every garden and against every kind of opponent. It checks the garden, the griffin's place, the purses, the moves on offer, the winner and each verdict and piece of advice against that plain version. It also checks the review of each turn that starts or could end in an open position. It follows 288 retries too, with their hints, and checks the hint on each bid and move in every position. And it follows 120 matches in which both players try gifts, and a retry of each.
 - That the lobby's own messages, such as the list of tables, don't give away a sealed bid. This is tried at every turn of 30 matches, with every possible bid.
-- Reading commands, opening the match that was asked for, and that a request gets an answer.
+- Opening the match that was asked for, with its side, garden and skill, and that a request gets an answer.
 - That a player who hangs up or is dropped loses their seat, at each point of a turn. The tests include players who act or go at the same moment, and 200 matches at once on real sockets.
 - That nobody waits more than 2 minutes for an opponent, whether they type nonsense, send half a line or stop reading. The tests include bids that come just as time runs out. slow/stall.py has 5,000 matches stall on a flooded server, and allows the clock a second. It takes over two minutes, so it's run by hand.
 - That the same goes for an opponent whose network goes dead, and that their connection is let go. That test, slow/vanish.py, needs Linux and takes about five minutes, so it's run by hand too.

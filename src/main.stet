@@ -61,13 +61,15 @@ data Options is cli.Cli {
 }
 
 // The exit code is 2 for a bad option, and 1 for any other failure.
-fn main() {
+fn main() { serve(talk.options) }
+
+fn serve(listener_options: listener.Options) {
   Options { listen: address } = cli.read<Options>("griffin")
   with Shared = lobby.new() {
     has_listened = listener.serve(
       address.host,
       address.port,
-      talk.options,
+      listener_options,
       port => Console.line("listening on {address.line_with_port(port)}"),
       connection => talk.handle_connection(edit connection),
       talk.send_goodbye,

@@ -547,6 +547,59 @@ test "the hour doesn't start again for a byte of a line that never ends" with sc
   })
 }
 
+// A scene has no memory limit, which is what sets the number of places in the built server.
+fn with_places(places: Int, scenario: fn()) {
+  scenarios.run(
+    () => {
+      serve(listener.Options { ..talk.options, max_connections: places })
+      0
+    },
+    settings: ["--listen", "127.0.0.1:8090"],
+    scenario,
+  )
+}
+
+fn expect_turned_away(caller: Str) {
+  reply = write_bytes(caller, "", 1s)
+  expect reply.bytes().utf8_lossy() == "The server is full. Try again later.\n"
+  expect reply.is_closed()
+}
+
+test "a newcomer keeps the last place while reading the welcome" with scenarios {
+  with_places(96, () => {
+    for i in 0..95 {
+      expect say("player {i}", "tables").starts_with(guide.welcome)
+    }
+
+    connect("ann")
+    for pause in [7s, 23s] {
+      wait(pause)
+      expect_turned_away("bob")
+    }
+
+    expect receive("ann") == ""
+    expect say("ann", "play").ends_with("Your bid, 0 to 20?\n")
+    expect say("ann", "quit") == "Goodbye.\n"
+    wait(3s)
+    connect("bob")
+  })
+}
+
+test "those who never type hold a full server's places for their 10 minutes" with scenarios {
+  with_places(96, () => {
+    watch = Stopwatch { started_ms: checkpoint().at }
+    _ = tasks.map_index(96, i => connect("player {i}"))
+    wait(10s)
+    _ = tasks.map_index(20, i => expect_turned_away("caller {i}"))
+
+    watch.wait_until(9m + 58s)
+    for heard in tasks.map_index(96, i => receive("player {i}")) { expect heard == "" }
+    watch.wait_until(10m)
+    _ = tasks.map_index(96, i => expect_dropped_as_quiet("player {i}"))
+    connect("bob")
+  })
+}
+
 test "a shutdown doesn't wait for a player who is thinking" with scenarios {
   with_server(() => {
     connect("ann")

@@ -600,6 +600,45 @@ test "those who never type hold a full server's places for their 10 minutes" wit
   })
 }
 
+type Few = Int where 1 <= it <= 6
+type Pause = Int where 0 <= it <= 40  // In seconds. A dozen don't reach any limit on silence.
+type Traffic = callers(Few) | typing(who: u8, what: u8) | hanging_up(who: u8) | pause(Pause)
+
+test "a caller gets a place exactly when one is free, and keeps it whoever else calls" (
+  places: Few,
+  traffic: [Traffic; 12],
+) with scenarios {
+  texts = ["\n", "wal", "help\n", "tables\n", "play\n", "host\n"]
+  with_places(places, () => {
+    var holders = List<Text>()
+    for round, event in traffic {
+      match event {
+        :callers(count) => {
+          names = List.filled_by(count, i => "caller {round}.{i}")
+          free = places - holders.size
+          replies = tasks.map(names, name => write_bytes(name, "", 1s))
+          expect replies.count(reply => reply.bytes() == guide.welcome) == min(count, free)
+          for i, reply in replies {
+            expect reply.is_closed() == (reply.bytes() != guide.welcome)
+            if not reply.is_closed() { holders.push(names[i]) }
+          }
+        }
+        :typing(who, what) if not holders.is_empty() => {
+          reply = write_bytes(holders[who % holders.size], texts[what % texts.size], 1s)
+          expect not reply.is_closed()
+        }
+        :hanging_up(who) if not holders.is_empty() => close(holders.remove(who % holders.size))
+        :typing(_, _) | :hanging_up(_) => {}
+        :pause(seconds) => wait(1s * seconds)
+      }
+
+      for reply in tasks.map(holders, name => write_bytes(name, "", 1s)) {
+        expect reply.bytes().is_empty() and not reply.is_closed()
+      }
+    }
+  })
+}
+
 test "a shutdown doesn't wait for a player who is thinking" with scenarios {
   with_server(() => {
     connect("ann")

@@ -22,6 +22,7 @@ pub const options: listener.Options = listener.Options {
   idle_timeout: 10m,
   read_timeout: 10m,
   shutdown_timeout: 4s,
+  evict_when_full: :never,  // Whoever has been welcomed keeps the place, even before they type.
   files_per_connection: 0,
   // The listener admits as many players as fit, so this has to be the most that one can hold. With
   // a match in the maze and a full buffer of unread lines, that's about 110 KB.

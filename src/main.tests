@@ -370,6 +370,52 @@ test "the clock runs for a player who has stopped reading" with scenarios {
   })
 }
 
+// Sends a line many times over, and reads none of the replies.
+fn flood(player: Str, line: Str, count: Size) {
+  expect write_bytes(player, "{line}\n".repeat(count), 0s).bytes().is_empty()
+}
+
+// Ann bids 3, and Bob asks for the maps 8,000 times and stops reading.
+fn let_bob_fall_behind() -> Stopwatch {
+  watch = start_a_timed_match()
+  _ = say("ann", "3")
+  _ = receive("bob")
+  flood("bob", "gardens", 8000)
+  watch
+}
+
+// Whether that's each of Bob's 8,000 replies, with `news` once between two of them.
+fn is_whole_backlog(heard: Str, news: Str) -> Bool {
+  (before, after) = heard.cut_text(news)
+  maps = guide.gardens()
+  after is some(rest) and before.size % maps.size == 0 and before + rest == maps.repeat(8000)
+}
+
+test "a player who catches up with a backlog gets every reply, and plays on" with scenarios {
+  with_server(() => {
+    watch = let_bob_fall_behind()
+    expect watch.receive_at(1m + 40s, "ann") == ""
+    expect is_whole_backlog(receive("bob"), bid_warning)
+
+    bids = "Bids: eagle 3, lion 5. The lion pays 5 and steers.\n"
+    expect say("bob", "5").starts_with(bids) and receive("ann").starts_with(bids)
+  })
+}
+
+test "a player who never catches up loses the seat at 2 minutes, and the connection after 3"
+    with scenarios {
+  time = each(2m + 55s, 4m)
+  with_server(() => {
+    watch = let_bob_fall_behind()
+    expect watch.receive_at(2m, "ann").starts_with(takeover)
+    watch.wait_until(time)
+    reply = write_bytes("bob", "", 1s)
+    expect reply.is_closed() == (time == 4m)
+    expect reply.is_closed()
+      or is_whole_backlog(reply.bytes().utf8_lossy(), bid_warning + out_of_time)
+  })
+}
+
 test "if neither bids in time, the match is dropped" with scenarios {
   with_server(() => {
     watch = start_a_timed_match()

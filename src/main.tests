@@ -416,6 +416,67 @@ test "a player who never catches up loses the seat at 2 minutes, and the connect
   })
 }
 
+type Seat = nowhere | standing | hosting | against_server | against_person
+
+// Puts Bob there. With a person, it's Ann, who has bid.
+fn place_bob(seat: Seat) {
+  if seat == :against_person { _ = start_a_timed_match() } else { connect("bob") }
+  match seat {
+    :nowhere => {}
+    :standing => _ = say("bob", "tables")
+    :hosting => _ = say("bob", "host")
+    :against_server => _ = say("bob", "play")
+    :against_person => _ = say("ann", "3")
+  }
+
+  _ = receive("bob")
+}
+
+type Backlog = Int where 1 <= it <= 1000
+type Lateness = Int where 1 <= it < 120  // In seconds, from when a bid or a move fell due.
+type Lapse = Int where 0 <= it <= 180    // In seconds.
+
+test "wherever a player is, replies that go unread for up to 3 minutes all arrive, in order" (
+  seat: Seat,
+  first: u8,
+  second: u8,
+  backlog: Backlog,
+  lapse: Lapse,
+) with scenarios {
+  lines = ["gardens", "rules", "help", "tables", "review", "hlep"]
+  pair = "{lines[first % lines.size]}\n{lines[second % lines.size]}"
+  with_server(() => {
+    place_bob(seat)
+    replies = say("bob", pair).repeat(backlog)
+
+    // Having fallen behind once doesn't shorten the next time.
+    for _ in 0..2 {
+      flood("bob", pair, backlog)
+      wait(1s * lapse)
+      reply = write_bytes("bob", "", 1s)
+      expect not reply.is_closed()
+      expect reply.bytes().utf8_lossy().replace(bid_warning, "").replace(out_of_time, "") == replies
+    }
+  })
+}
+
+test "whenever a player falls behind, the other waits 2 minutes, and they're let go within 4" (
+  fall: Lateness,
+  has_move: Bool,
+) with scenarios {
+  with_server(() => {
+    watch = if has_move { let_bob_win_the_bid() } else { start_a_timed_match() }
+    due = if has_move { 1m + 20s } else { 0s }
+    if not has_move { _ = say("ann", "3") }
+    watch.wait_until(due + 1s * fall + 500ms)
+    _ = write_bytes("bob", "", 0s)  // He has kept up until now.
+    flood("bob", "gardens", 500)
+    expect watch.receive_at(due + 2m, "ann").starts_with(takeover)
+    watch.wait_until(due + 1s * fall + 4m)
+    expect write_bytes("bob", "", 1s).is_closed()
+  })
+}
+
 test "if neither bids in time, the match is dropped" with scenarios {
   with_server(() => {
     watch = start_a_timed_match()

@@ -107,6 +107,7 @@ Noticing that a connection has ended, and sending a player their queued messages
 - That a player who hangs up or is dropped loses their seat, at each point of a turn. The tests include players who act or go at the same moment, and 200 matches at once on real sockets.
 - That nobody waits more than 2 minutes for an opponent, whether they type nonsense, send half a line or stop reading. The tests include bids that come just as time runs out. slow/stall.py has 5,000 matches stall on a flooded server, and allows the clock a second. It takes over two minutes, so it's run by hand.
 - That the same goes for an opponent whose network goes dead, and that their connection is let go. That test, slow/vanish.py, needs Linux and takes about five minutes, so it's run by hand too.
+- That a player who stops reading keeps their connection for three minutes, gets every reply if they catch up, and is let go if they don't. slow/backlog.py tries that on real sockets. It needs Linux and takes over three minutes, so it's run by hand as well.
 - The order of the list of tables, and that a quiet connection is closed after an hour, or 10 minutes, and no sooner.
 - That whoever has been welcomed keeps their place, typing or not, and that it's the later caller who is told that the server is full.
 - That nobody is dropped from a full server with little memory, while most of its players flood it with lines and read no replies.

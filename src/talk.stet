@@ -13,14 +13,15 @@ const max_line_size = 256
 // How long a connection may go without sending a line or being sent one.
 const max_quiet = 1h
 
-// How long a player's machine may leave what it's sent unacknowledged. Keepalive allows an idle
-// connection as long, but doesn't probe one with news in flight, which Linux resends for 15
-// minutes.
+// How long a player may leave what they're sent unread, or their machine leave it unacknowledged.
+// Keepalive allows an idle connection as long, but doesn't probe one with news in flight, which
+// Linux resends for 15 minutes.
 const max_outage = 190s
 
 pub const options: listener.Options = listener.Options {
   idle_timeout: 10m,
   read_timeout: 10m,
+  write_timeout: max_outage,
   shutdown_timeout: 4s,
   evict_when_full: :never,  // Whoever has been welcomed keeps the place, even before they type.
   files_per_connection: 0,

@@ -1199,3 +1199,53 @@ test "a gift that comes as the other player leaves is either made or refused" wi
     expect say("bob", "look").ends_with("Your bid, 0 to {if is_made { 15 } else { 20 }}?\n")
   })
 }
+
+const big = "9".repeat(30)
+const not_a_command = "That isn't a command. Type 'help' for the list.\n"
+
+test "a very long bid is judged by its value" with scenarios {
+  with_server(() => {
+    seat_ann_and_bob()
+    question = "Your bid, 0 to 20?\n"
+    too_much: List<Text> = [
+      "bid 9223372036854775808",
+      "18446744073709551617",
+      "bid {big}",
+      "bid +{big}",
+      "9".repeat(256),
+    ]
+    for line in too_much {
+      expect say("ann", line) == "You can't bid that much.\n{question}"
+    }
+
+    expect say("ann", "bid -{big}") == "You can't bid less than 0.\n{question}"
+    expect say("ann", "{big}x") == not_a_command
+    expect receive("bob") == ""
+
+    waiting = "You bid 7. Waiting for the lion.\n"
+    expect say("ann", "0".repeat(40) + "7") == waiting
+    expect say("ann", big) == "You've already bid this turn.\n{waiting}"
+    expect say("ann", "give 5") == "You can't give tokens once you've bid.\n{waiting}"
+
+    bids = "Bids: eagle 7, lion 3. The eagle pays 7 and steers.\n"
+    expect say("bob", "3").contains(bids) and receive("ann").starts_with(bids)
+  })
+}
+
+test "outside a match, a very long number is refused as a short one is" with scenarios {
+  with_server(() => {
+    _ = say("ann", "host")
+    expect say("ann", big) == "Waiting for another player to type 'join 1'.\n"
+    expect say("ann", "join {big}") == already_seated
+
+    connect("bob")
+    expect say("bob", big) == not_in_a_match
+    for table in [big[..], "-{big}", "18446744073709551617"] {
+      expect say("bob", "join {table}")
+        == "That table has no free seat. Type 'tables' for those that do.\n"
+    }
+
+    expect say("bob", "join 1")
+      .starts_with("The match is in the orchard, against another player.\n")
+  })
+}

@@ -24,6 +24,21 @@ pub fn parse(line: [u8]) -> Command? {
 }
 
 fn parse_request(words: [Str]) -> Request? {
+  // A whole number is read by its value, however many digits it has.
+  claim if words.size == 1 and whole_number(words[0]) is some(amount) {
+    result == :act(:bid(amount))
+  }
+
+  claim if words.size == 2 and whole_number(words[1]) is some(number) {
+    match words[0] {
+      "bid" => result == :act(:bid(number))
+      "give" => result == :give(number)
+      "join" => result == :join(number)
+      "retry" => result == :retry(number, none)
+      else => true
+    }
+  }
+
   match words {
     ["play", ..] => {
       choices = try parse_choices(words[1..])
@@ -117,4 +132,12 @@ fn parse_choices(words: [Str]) -> Choices? {
   }
 
   choices
+}
+
+// The value of a word that's all digits after any sign, or the nearest to it that fits in an Int.
+spec fn whole_number(word: Str) -> Int? {
+  value = try parsed_int(word)
+  if value < Int.min_value() { return Int.min_value() }
+  if value > Int.max_value() { return Int.max_value() }
+  value
 }

@@ -416,17 +416,16 @@ test "a player who never catches up loses the seat at 2 minutes, and the connect
   })
 }
 
-type Seat = nowhere | standing | hosting | against_server | against_person
+type Seat = nowhere | standing | after_a_match | hosting | against_server | against_person
 
-// Puts Bob there. With a person, it's Ann, who has bid.
 fn place_bob(seat: Seat) {
-  if seat == :against_person { _ = start_a_timed_match() } else { connect("bob") }
   match seat {
-    :nowhere => {}
+    :nowhere => connect("bob")
     :standing => _ = say("bob", "tables")
+    :after_a_match => _ = play_four_turns()
     :hosting => _ = say("bob", "host")
     :against_server => _ = say("bob", "play")
-    :against_person => _ = say("ann", "3")
+    :against_person => _ = start_a_timed_match()
   }
 
   _ = receive("bob")
@@ -1247,5 +1246,27 @@ test "outside a match, a very long number is refused as a short one is" with sce
 
     expect say("bob", "join 1")
       .starts_with("The match is in the orchard, against another player.\n")
+  })
+}
+
+type Digit = Int where 0 <= it <= 9
+type Width = Int where 0 <= it <= 100
+
+test "wherever a player is, a long number is answered as a short one on the same side is" (
+  seat: Seat,
+  digits: [Digit; 20],
+  zeros: Width,
+  nines: Width,
+) with scenarios {
+  long = "0".repeat(zeros) + "1" + digits.map(digit => "{digit}").join("") + "9".repeat(nines)
+  with_server(() => {
+    place_bob(seat)
+    for form in ["#", "bid #", "give #", "join #", "retry #", "retry # fierce", "retry gentle #"] {
+      for sign in ["", "+", "-"] {
+        short = say("bob", form.replace("#", "{sign}999"))
+        expect short != not_a_command
+        expect say("bob", form.replace("#", "{sign}{long}")) == short
+      }
+    }
   })
 }

@@ -46,7 +46,7 @@ There are no accounts and no encryption, and nothing is saved. Anyone who can re
 
 ## What's proved
 Two gaps apply to all of these rules:
-- The proofs say what a bid, a move, a gift or any other request does once it's acted on. That what you type is read correctly, and is acted on at all, is only tested.
+- The proofs say what a bid, a move, a gift or any other request does once it's acted on. That what you type is read correctly, and is acted on at all, is only tested, apart from the rule on numbers below.
 - They don't rule out a panic, or running out of memory. Either would end a player's connection, or hold up their match's clock.
 
 **The auction and the moves**
@@ -98,6 +98,11 @@ Whether a retry's server is gentle or fierce is only tested, even when you name 
 - No seat stays with a player who is known to have gone, and no match is ever left waiting for the server. The server's bids and moves are always legal, and it can't play on forever.
 
 Noticing that a connection has ended, and sending a player their queued messages, are only tested.
+
+**Numbers**
+- A whole number by itself, or as the only word after `bid`, `give`, `join` or `retry`, is read by its value, however many digits it has. One that's beyond 64 bits is read as the nearest that fits, which is far out of range on the same side.
+
+Splitting a line into words is only tested. So are a `retry` with both a number and a skill, and that a long number gets the same reply as a short one.
 
 ## What's only tested
 - Reading the maps. The solver is compared with a plain version that reads the maps itself, in every position of every garden. Each garden's balance is tested too.

@@ -53,16 +53,16 @@ fn parse_request(words: [Str]) -> Request? {
       if choices.skill is not none { return none }
       :host(choices.side else default_side, choices.layout else default_layout)
     }
-    ["join", table] => :join(try table.to_int())
+    ["join", table] => :join(try parse_number(table))
     ["retry", ..] => parse_retry(words[1..])
-    ["give", amount] => :give(try parse_count(amount))
+    ["give", amount] => :give(try parse_number(amount))
     ["tables"] => :tables
     ["look"] => :look
     ["hint"] => :hint
     ["review"] => :review
     ["leave"] => :leave
-    ["bid", amount] => :act(:bid(try parse_bid(amount)))
-    [word] => if parse_bid(word) is some(amount) {
+    ["bid", amount] => :act(:bid(try parse_number(amount)))
+    [word] => if parse_number(word) is some(amount) {
       :act(:bid(amount))
     } else {
       :act(:steer(try move_with_initials(word)))
@@ -77,7 +77,7 @@ fn parse_request(words: [Str]) -> Request? {
 fn parse_retry(words: [Str]) -> Request? {
   var turn: Int? = none, skill: Skill? = none
   for word in words {
-    if turn is none and parse_count(word) is some(number) {
+    if turn is none and parse_number(word) is some(number) {
       turn = number
     } else if skill is none and Skill.from_name(word) is some(named) {
       skill = named
@@ -89,20 +89,12 @@ fn parse_retry(words: [Str]) -> Request? {
   :retry(turn, skill)
 }
 
-// Reads a turn or a gift. A number that's too long to fit is refused like any other that's out of
-// range.
-fn parse_count(word: Str) -> Int? {
+// A number that's too long for an Int is read as the nearest that fits, so it's refused like any
+// other that's out of range on that side.
+fn parse_number(word: Str) -> Int? {
   word.parse_int() catch reason {
     if reason is :malformed { return none }
-    Int.max_value()
-  }
-}
-
-// A number that's too far below 0 to fit is still a bid below 0, and is refused like any other.
-fn parse_bid(word: Str) -> Int? {
-  word.parse_int() catch reason {
-    if reason is :malformed or not word.starts_with("-") { return none }
-    Int.min_value()
+    if word.starts_with("-") { Int.min_value() } else { Int.max_value() }
   }
 }
 

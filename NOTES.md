@@ -1,8 +1,5 @@
 # Notes
 
-## Open question
-**May a player give tokens once their own bid is sealed?** The head-start ticket allows a gift at any time until the bids are revealed, but that clashes with rules 1 and 3. After a bid of 20, any gift would leave a bid that its purse can't pay. Refusing just the gifts that don't cover the bid would tell the opponent about it: a gift of 18 from a purse of 20 would show a bid of 2 at most, and a gift of 20 a bid of 0. So for now every gift from a player who has bid is refused, and the other player may still give. If the owner accepts that leak, only the gifts that don't cover the bid need be refused.
-
 ## Rules that must always hold
 1. The two purses always add up to the same number of tokens, and nobody bids more than they have.
 2. The higher bidder steers, and pays exactly their bid to the other. A tie goes to the holder of the feather, which then changes hands, and only then.

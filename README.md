@@ -44,6 +44,12 @@ A hint is only refused in the match against a person. Someone who is playing you
 
 There are no accounts and no encryption, and nothing is saved. Anyone who can reach the port can play.
 
+One client can fill the server. Friends may share an address, so the game has no limit of its own for each one. A caller on the server's own machine or a private network can take every place, of which there are 96 with a 24 MB memory limit, and keep each with a command an hour. Later callers are then told that the server is full, except that the server library keeps a few spare places for addresses that have none.
+
+For callers from the Internet, that library's documentation gives a limit. Once three quarters of the places are taken, an address (for IPv6, a /48) that holds half of all places gets no more, and the last eighth are kept for addresses that hold fewer than eight. So one such address can take three quarters of an empty server, but not all of it. A proxy on the server's machine or network makes every caller count as local.
+
+Filling the server from its own machine is tested, in test/places.stet. The spare places, a private network and the limit for the Internet aren't tested.
+
 ## What's proved
 Two gaps apply to all of these rules:
 - The proofs say what a bid, a move, a gift or any other request does once it's acted on. That what you type is read correctly, and is acted on at all, is only tested, apart from the rule on numbers below.

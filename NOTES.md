@@ -43,7 +43,7 @@
 - A player who runs out of time leaves the table and stays connected, and the match goes on as it does after `leave`. If neither has bid, both leave, and the match is dropped.
 - A connection is closed after an hour in which it has neither sent a line nor been sent one, wherever its player is. It's closed after 10 minutes of silence if it has never gone beyond `help`, `rules` and `gardens`, or has sent half a line.
 - A player whose network goes dead is disconnected after about three minutes. It can take twice that, if they're sent something late in those three.
-- A player who stops reading is allowed as long, once the unread replies have filled their connection's buffers. Their clock runs as usual, and their later lines wait behind those replies. If they catch up in time, they get every reply, in order.
+- A player who stops reading is disconnected about three minutes after the unread replies have filled their connection's buffers. Their clock runs as usual, and their later lines wait behind those replies. If they catch up in time, they get every reply, in order.
 - The server admits one player for each 256 KB of its memory limit, if it has the file descriptors, and tells any more that it's full. A connection that never types holds its place for its 10 minutes.
 - `tables` lists the 20 newest, newest first, and counts the rest. Any table can be joined by its number.
 - A whole number may have a sign and leading zeros. In every command, a long one that's out of range is answered as a short one on the same side is.

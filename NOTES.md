@@ -3,21 +3,17 @@
 ## Rules that must always hold
 1. The two purses always add up to the same number of tokens, and nobody bids more than they have.
 2. The higher bidder steers, and pays exactly their bid to the other. A tie goes to the holder of the feather, which then changes hands, and only then.
-3. Nobody learns my bid before making their own, and that includes the server when it plays. A bid can't be changed.
-4. Only the winner of the bid moves the griffin. Only the eagle flies, only the lion pounces, and no move leads back, so every match ends at food.
-5. The review calls a position won only if that side could force a win from there.
-6. Nobody else can act for my seat, and an opponent who disconnects doesn't leave me stuck.
-7. Whatever my opponent types or doesn't type, I wait no more than 2 minutes for any one bid or move of theirs.
-8. The clock only takes my seat when I've had my full 2 minutes and still haven't acted. A bid or a move that was accepted stands.
-9. Neither the clock nor its messages tell anyone, the server included, the amount of a sealed bid.
-10. A hint calls a position won, or names a bid or a move, exactly when I could force a win that way. It's the same whatever the other side's sealed bid is, and changes no bid.
-11. A retry starts exactly where my own match stood at that turn, and never changes another player's match or review.
-12. No connection is given a hint while a person has the other seat in its match.
-13. A gift moves exactly the tokens named, out of the giver's own purse. A refused one changes nothing.
-14. The review and a retry go by the purses that the first turn was really settled with.
-15. Once I've been welcomed, nobody else's arrival costs me my place.
-16. Unread replies never end my connection in under three minutes, and never keep my opponent waiting more than 2 minutes for a bid or a move.
-17. A whole number is judged by its value, however many digits it has.
+3. Nobody learns my bid before making their own, and that includes the server when it plays. The clock, its messages and a hint are the same whatever a sealed bid is.
+4. A bid can't be changed, even by a hint, and a bid or a move that was accepted stands.
+5. Only the winner of the bid moves the griffin. Only the eagle flies, only the lion pounces, and no move leads back, so every match ends at food.
+6. The review calls a position won only if that side could force a win from there. A hint calls a position won, or names a bid or a move, exactly when I could force a win that way.
+7. No connection is given a hint while a person has the other seat in its match.
+8. Nobody else can act for my seat, and the clock only takes it when I've had my full 2 minutes and still haven't acted.
+9. My opponent never leaves me stuck. Whatever they type or don't type, and even if they stop reading or disconnect, I wait no more than 2 minutes for any one bid or move of theirs.
+10. A gift moves exactly the tokens named, out of the giver's own purse. A refused one changes nothing.
+11. The review and a retry go by the purses that the first turn was really settled with. A retry starts exactly where my own match stood at that turn, and never changes another player's match or review.
+12. Once I've been welcomed, nobody else's arrival costs me my place, and unread replies never end my connection in under three minutes.
+13. A whole number is judged by its value, whatever its sign, its leading zeros or its length. So in every command, a long one that's out of range is answered as a short one on the same side is.
 
 ## Other rules
 - A pounce is two paths in a straight line in one step, over whatever lies between, even food. It can't cross a hedge.
@@ -46,5 +42,4 @@
 - A player who stops reading is disconnected about three minutes after the unread replies have filled their connection's buffers. Their clock runs as usual, and their later lines wait behind those replies. If they catch up in time, they get every reply, in order.
 - The server admits one player for each 256 KB of its memory limit, if it has the file descriptors, and tells any more that it's full. A connection that never types holds its place for its 10 minutes.
 - `tables` lists the 20 newest, newest first, and counts the rest. Any table can be joined by its number.
-- A whole number may have a sign and leading zeros. In every command, a long one that's out of range is answered as a short one on the same side is.
 - A line that isn't a command is pointed to `help`, and one over 256 bytes ends the connection. Case doesn't matter.

@@ -3,6 +3,11 @@ import sim
 import tasks
 import server/scenarios { checkpoint, close, send_sigterm, wait, write_bytes }
 import ./guide
+import ./harness/expected {
+  already_seated, bid_warning, last_lines, lion_has_left, lion_is_out_of_time, move_warning,
+  no_free_seat, no_last_match, no_tables, not_a_command, not_in_a_match, opening_with_a_clock,
+  out_of_time, waiting_at, welcome, you_leave,
+}
 
 fn with_server(scenario: fn()) {
   scenarios.run(main, settings: ["--listen", "127.0.0.1:8090"], scenario)
@@ -15,12 +20,12 @@ fn receive(player: Str) -> Text { send(player, "") }
 
 fn say(player: Str, line: Str) -> Text { send(player, "{line}\n") }
 
-fn connect(player: Str) { expect receive(player) == guide.welcome }
+fn connect(player: Str) { expect receive(player) == welcome }
 
 test "a typo doesn't end the connection, and quit does" with scenarios {
   with_server(() => {
     connect("ann")
-    expect say("ann", "hlep") == "That isn't a command. Type 'help' for the list.\n"
+    expect say("ann", "hlep") == not_a_command
     expect say("ann", "") == ""
     expect say("ann", "  HELP \r") == guide.help
 
@@ -66,12 +71,12 @@ test "a player can take either side against the server, and then play again" wit
     expect opening.starts_with("The match is in the maze, against the fierce server.\n")
     expect opening.contains("You are the {side}")
     expect opening.ends_with("The {side} has the feather.\nYour bid, 0 to 20?\n")
-    expect say("ann", "play") == "You're already at a table. Type 'leave' first.\n"
+    expect say("ann", "play") == already_seated
 
     ending = play_to_the_end("ann", opening, 20)
     expect ending.contains("Turn 1, a decisive bid: the {side} bid 20")
     expect ending.contains("A bid of 4 would have kept it won for the {side}.")
-    expect say("ann", "bid 1") == "You aren't in a match. Type 'play' to start one.\n"
+    expect say("ann", "bid 1") == not_in_a_match
     expect say("ann", "play").contains("Turn 1.")
   })
 }
@@ -85,8 +90,8 @@ test "a player may think for most of an hour, time after time, and may leave" wi
       expect opening.ends_with(say("ann", "look"))
     }
 
-    expect say("ann", "leave") == "You leave the table.\n"
-    expect say("ann", "look") == "You aren't in a match. Type 'play' to start one.\n"
+    expect say("ann", "leave") == you_leave
+    expect say("ann", "look") == not_in_a_match
   })
 }
 
@@ -106,7 +111,7 @@ test "a bid below 0 is told so, and isn't called too much" with scenarios {
 fn seat_ann_and_bob() {
   connect("ann")
   connect("bob")
-  expect say("ann", "host eagle patio") == "Waiting for another player to type 'join 1'.\n"
+  expect say("ann", "host eagle patio") == waiting_at(1)
   expect say("bob", "tables") == "Type 'join 1' to be the lion in the patio.\n"
   expect say("bob", "join 1").ends_with("The lion has the feather.\nYour bid, 0 to 20?\n")
   expect receive("ann").contains("You are the eagle")
@@ -142,8 +147,8 @@ test "a third player can't take a seat, act for one or hear the match" with scen
   with_server(() => {
     seat_ann_and_bob()
     connect("eve")
-    expect say("eve", "join 1").starts_with("That table has no free seat.")
-    expect say("eve", "bid 20").starts_with("You aren't in a match.")
+    expect say("eve", "join 1") == no_free_seat
+    expect say("eve", "bid 20") == not_in_a_match
     _ = say("ann", "3")
     expect say("bob", "4").contains("Bids: eagle 3, lion 4.")
     expect receive("eve") == ""
@@ -156,7 +161,7 @@ test "when several join at once, just one gets the seat" with scenarios {
     for i in 0..3 { connect("guest {i}") }
     replies = simulate(only: [], () => tasks.map_index(3, i => say("guest {i}", "join 1")))
     expect replies.count(reply => reply.contains("You are the lion")) == 1
-    expect replies.count(reply => reply.starts_with("That table has no free seat.")) == 2
+    expect replies.count(reply => reply == no_free_seat) == 2
     expect receive("ann").count("Turn 1.") == 1
   })
 }
@@ -178,8 +183,7 @@ test "the server takes over from a player who goes, and their bid stands" with s
     _ = say("bob", "6")
     _ = receive("ann")
     if how == "hang up" { close("bob") } else { _ = say("bob", how) }
-    expect receive("ann")
-      == "The lion has left, and the gentle server takes that seat.\nYour bid, 0 to 20?\n"
+    expect receive("ann") == "{lion_has_left}Your bid, 0 to 20?\n"
 
     reply = say("ann", "2")
     expect reply.starts_with("Bids: eagle 2, lion 6.")
@@ -199,7 +203,7 @@ test "the one who stays can finish, wherever in a turn the other is cut off" wit
     if how == "hang up" { close("bob") } else { _ = say("bob", "x".repeat(300)) }
 
     message = receive("ann")
-    expect message.starts_with("The lion has left, and the gentle server takes that seat.\n")
+    expect message.starts_with(lion_has_left)
     expect play_to_the_end("ann", message, 3).contains("The griffin eats")
   })
 }
@@ -213,7 +217,7 @@ test "the one who stays can finish, when the other is dropped for half a line" w
     if has_bid { _ = say("ann", "3") }
     wait(1m)
     message = receive("ann")
-    expect message.starts_with("The lion has left, and the gentle server takes that seat.\n")
+    expect message.starts_with(lion_has_left)
     expect play_to_the_end("ann", message, 3).contains("The griffin eats")
   })
 }
@@ -234,7 +238,7 @@ test "both players can go at the same moment, and then play again" with scenario
     seat_ann_and_bob()
     _ = say("ann", "7")
     replies = simulate(only: [], () => tasks.map(["ann", "bob"], who => say(who, "leave")))
-    for reply in replies { expect reply.ends_with("You leave the table.\n") }
+    for reply in replies { expect reply.ends_with(you_leave) }
     for who in ["ann", "bob"] { expect say(who, "play").ends_with("Your bid, 0 to 20?\n") }
   })
 }
@@ -245,22 +249,12 @@ test "a player who comes back doesn't get the seat, or its news" with scenarios 
     _ = say("bob", "6")
     close("bob")
     connect("bob")
-    expect say("bob", "join 1").starts_with("That table has no free seat.")
-    expect say("bob", "look").starts_with("You aren't in a match.")
+    expect say("bob", "join 1") == no_free_seat
+    expect say("bob", "look") == not_in_a_match
     expect say("ann", "2").contains("Bids: eagle 2, lion 6.")
     expect receive("bob") == ""
   })
 }
-
-const opening_with_a_clock = """
-  The match is in the patio, against another player.
-  You have 2 minutes for each bid and each move.
-
-  """
-const bid_warning = "You have 30 seconds left.\nYour bid, 0 to 20?\n"
-const move_warning = "You have 30 seconds left.\nYour move: walk left, pounce left?\n"
-const out_of_time = "You ran out of time, and leave the table.\n"
-const takeover = "The lion ran out of time, and the gentle server takes that seat.\n"
 
 // The times in a match count from when Bob joins Ann's table.
 data Stopwatch { started_ms: Int }
@@ -303,8 +297,8 @@ test "a player who doesn't bid loses the seat, and the other plays on with no cl
     expect receive("ann") == ""
     expect watch.receive_at(2m, "bob") == out_of_time
     message = receive("ann")
-    expect message.starts_with("{takeover}Bids: eagle 5, lion ")
-    expect say("bob", "bid 3") == "You aren't in a match. Type 'play' to start one.\n"
+    expect message.starts_with("{lion_is_out_of_time}Bids: eagle 5, lion ")
+    expect say("bob", "bid 3") == not_in_a_match
 
     wait(10m)
     expect receive("ann") == ""
@@ -353,7 +347,7 @@ test "a player who doesn't move loses the seat, whatever they send" with scenari
 
     expect heard.count(move_warning) == 1
     message = watch.receive_at(3m + 20s, "ann")
-    expect message.starts_with("{takeover}The lion ") and message.contains("\nTurn 2. ")
+    expect message.starts_with("{lion_is_out_of_time}The lion ") and message.contains("\nTurn 2. ")
     expect message.contains("Purses: eagle 25, lion 15. The lion has the feather.\n")
     expect receive("bob") == out_of_time
     expect play_to_the_end("ann", message, 3).contains("The griffin eats")
@@ -366,7 +360,7 @@ test "the clock runs for a player who has stopped reading" with scenarios {
     _ = say("ann", "5")
     watch.wait_until(1m + 50s)
     _ = write_bytes("bob", "gardens\n".repeat(500), 0s)
-    expect watch.receive_at(2m, "ann").starts_with(takeover)
+    expect watch.receive_at(2m, "ann").starts_with(lion_is_out_of_time)
   })
 }
 
@@ -407,7 +401,7 @@ test "a player who never catches up loses the seat at 2 minutes, and the connect
   time = each(2m + 55s, 4m)
   with_server(() => {
     watch = let_bob_fall_behind()
-    expect watch.receive_at(2m, "ann").starts_with(takeover)
+    expect watch.receive_at(2m, "ann").starts_with(lion_is_out_of_time)
     watch.wait_until(time)
     reply = write_bytes("bob", "", 1s)
     expect reply.is_closed() == (time == 4m)
@@ -470,7 +464,7 @@ test "whenever a player falls behind, the other waits 2 minutes, and they're let
     watch.wait_until(due + 1s * fall + 500ms)
     _ = write_bytes("bob", "", 0s)  // He has kept up until now.
     flood("bob", "gardens", 500)
-    expect watch.receive_at(due + 2m, "ann").starts_with(takeover)
+    expect watch.receive_at(due + 2m, "ann").starts_with(lion_is_out_of_time)
     watch.wait_until(due + 1s * fall + 4m)
     expect write_bytes("bob", "", 1s).is_closed()
   })
@@ -483,7 +477,7 @@ test "if neither bids in time, the match is dropped" with scenarios {
     expect receive("bob") == bid_warning
     expect watch.receive_at(2m, "ann") == out_of_time
     expect receive("bob") == out_of_time
-    expect say("ann", "tables") == "Nobody is waiting. Type 'host' to open a table.\n"
+    expect say("ann", "tables") == no_tables
     for who in ["ann", "bob"] { expect say(who, "play").ends_with("Your bid, 0 to 20?\n") }
   })
 }
@@ -503,7 +497,7 @@ test "a bid that comes as time runs out either stands or isn't taken" with scena
     for index, bid in ["Bids: eagle 5, ", ", lion 6. "] {
       is_out = replies[index].contains(out_of_time)
       expect replies[index].contains(bid) != is_out
-      expect replies[index].contains("You aren't in a match.") == is_out
+      expect replies[index].contains(not_in_a_match) == is_out
     }
   })
 }
@@ -547,11 +541,11 @@ test "a table closes when its host goes" with scenarios {
   with_server(() => {
     connect("bob")
     _ = say("ann", "host")
-    expect say("ann", "join 1") == "You're already at a table. Type 'leave' first.\n"
+    expect say("ann", "join 1") == already_seated
     close("ann")
     wait(1s)
-    expect say("bob", "tables") == "Nobody is waiting. Type 'host' to open a table.\n"
-    expect say("bob", "join 1").starts_with("That table has no free seat.")
+    expect say("bob", "tables") == no_tables
+    expect say("bob", "join 1") == no_free_seat
   })
 }
 
@@ -614,7 +608,7 @@ test "an absent host's table goes after an hour" with scenarios {
     expect say("bob", "tables").ends_with("Type 'join 1' to be the lion in the orchard.\n")
     wait(1m)
     expect_dropped_as_quiet("ann")
-    expect say("bob", "tables") == "Nobody is waiting. Type 'host' to open a table.\n"
+    expect say("bob", "tables") == no_tables
   })
 }
 
@@ -673,9 +667,7 @@ fn expect_turned_away(caller: Str) {
 
 test "a newcomer keeps the last place while reading the welcome" with scenarios {
   with_places(96, () => {
-    for i in 0..95 {
-      expect say("player {i}", "tables").starts_with(guide.welcome)
-    }
+    for i in 0..95 { expect say("player {i}", "tables").starts_with(welcome) }
 
     connect("ann")
     for pause in [7s, 23s] {
@@ -723,9 +715,9 @@ test "a caller gets a place exactly when one is free, and keeps it whoever else 
           names = List.filled_by(count, i => "caller {round}.{i}")
           free = places - holders.size
           replies = tasks.map(names, name => write_bytes(name, "", 1s))
-          expect replies.count(reply => reply.bytes() == guide.welcome) == min(count, free)
+          expect replies.count(reply => reply.bytes() == welcome) == min(count, free)
           for i, reply in replies {
-            expect reply.is_closed() == (reply.bytes() != guide.welcome)
+            expect reply.is_closed() == (reply.bytes() != welcome)
             if not reply.is_closed() { holders.push(names[i]) }
           }
         }
@@ -756,7 +748,6 @@ test "a shutdown doesn't wait for a player who is thinking" with scenarios {
   })
 }
 
-const no_last_match = "You haven't finished a match yet.\n"
 const four_turn_review = """
   REVIEW
   "Won" means that side could force a win, whatever the other did.
@@ -794,10 +785,6 @@ fn play_up_to_the_last_move() {
   _ = say("ann", "10")
   _ = say("bob", "5")
   _ = receive("ann")
-}
-
-fn last_lines(turn: Int) -> Text {
-  "Type 'retry' to go back to turn {turn}.\nType 'play' or 'host' for another match.\n"
 }
 
 test "a match ends by naming the turn where each player last lost a forced win" with scenarios {
@@ -933,16 +920,13 @@ test "both players can retry at the same moment, each from a turn of their own" 
     expect say("bob", "hint") == "{not_won} It would take a purse of 21.\nYour bid, 0 to 14?\n"
 
     close("ann")
-    expect say("bob", "leave") == "You leave the table.\n"
+    expect say("bob", "leave") == you_leave
     expect say("bob", "review") == four_turn_review
     restart = say("bob", "retry fierce 1")
     expect restart.contains("against the fierce server") and restart.contains("Turn 1. ")
     expect restart.contains("Purses: eagle 20, lion 20. The lion has the feather.\n")
   })
 }
-
-const already_seated = "You're already at a table. Type 'leave' first.\n"
-const not_in_a_match = "You aren't in a match. Type 'play' to start one.\n"
 
 test "a player who hasn't finished a match has nothing to practice" with scenarios {
   with_server(() => {
@@ -952,7 +936,7 @@ test "a player who hasn't finished a match has nothing to practice" with scenari
 
     _ = say("ann", "host")
     expect say("ann", "retry") == already_seated
-    expect say("ann", "hint") == "Waiting for another player to type 'join 1'.\n"
+    expect say("ann", "hint") == waiting_at(1)
 
     for line in ["leave", "play", "leave"] { _ = say("ann", line) }
     for line in ["review", "retry"] { expect say("ann", line) == no_last_match }
@@ -967,7 +951,7 @@ test "a retry that's refused starts no match" with scenarios {
     }
 
     for line in ["retry 2 3", "retry lion", "retry gentle fierce"] {
-      expect say("ann", line) == "That isn't a command. Type 'help' for the list.\n"
+      expect say("ann", line) == not_a_command
     }
 
     expect say("ann", "look") == not_in_a_match
@@ -990,7 +974,7 @@ test "there are no hints until the server has the other seat, and the clock runs
     expect say("bob", "hint") == "{no_hints}Your bid, 0 to 20?\n"
     expect watch.receive_at(1m + 30s, "bob") == bid_warning
 
-    expect say("ann", "leave") == "You leave the table.\n"
+    expect say("ann", "leave") == you_leave
     _ = receive("bob")
     expect say("bob", "hint") == bid_five
     expect say("bob", "5").starts_with("Bids: eagle 7, lion 5.")
@@ -1119,9 +1103,7 @@ test "a gift that's out of range or mistyped changes nothing, and the other isn'
       expect say("ann", "give {amount}") == "{bad_gift}Your bid, 0 to 20?\n"
     }
 
-    for line in ["give", "give five", "give 1 2"] {
-      expect say("ann", line) == "That isn't a command. Type 'help' for the list.\n"
-    }
+    for line in ["give", "give five", "give 1 2"] { expect say("ann", line) == not_a_command }
 
     expect receive("bob") == ""
     for who in ["ann", "bob"] {
@@ -1160,7 +1142,7 @@ test "a gift doesn't restart the clock, and stands when its giver runs out of ti
 
     expect watch.receive_at(2m, "bob") == out_of_time
     message = receive("ann")
-    expect message.starts_with(takeover)
+    expect message.starts_with(lion_is_out_of_time)
     expect message.contains("Purses: eagle 0, lion 40. The lion has the feather.\n")
     expect say("ann", "give 0") == "{no_gifts}Your move: walk left, fly right?\n"
   })
@@ -1171,7 +1153,7 @@ test "outside a match, a gift is answered as look is, and isn't kept for later" 
     connect("ann")
     expect say("ann", "give 5") == not_in_a_match
     _ = say("ann", "host")
-    expect say("ann", "give 5") == "Waiting for another player to type 'join 1'.\n"
+    expect say("ann", "give 5") == waiting_at(1)
     expect say("bob", "join 1").contains("Purses: eagle 20, lion 20.")
   })
 }
@@ -1200,7 +1182,6 @@ test "a gift that comes as the other player leaves is either made or refused" wi
 }
 
 const big = "9".repeat(30)
-const not_a_command = "That isn't a command. Type 'help' for the list.\n"
 
 test "a very long bid is judged by its value" with scenarios {
   with_server(() => {
@@ -1234,14 +1215,13 @@ test "a very long bid is judged by its value" with scenarios {
 test "outside a match, a very long number is refused as a short one is" with scenarios {
   with_server(() => {
     _ = say("ann", "host")
-    expect say("ann", big) == "Waiting for another player to type 'join 1'.\n"
+    expect say("ann", big) == waiting_at(1)
     expect say("ann", "join {big}") == already_seated
 
     connect("bob")
     expect say("bob", big) == not_in_a_match
     for table in [big[..], "-{big}", "18446744073709551617"] {
-      expect say("bob", "join {table}")
-        == "That table has no free seat. Type 'tables' for those that do.\n"
+      expect say("bob", "join {table}") == no_free_seat
     }
 
     expect say("bob", "join 1")

@@ -3,24 +3,21 @@ import sim
 import tasks
 import server/scenarios { checkpoint, close, send_sigterm, wait, write_bytes }
 import ./guide
+import ./harness/client { connect, expect_dropped_as_quiet, flood, receive, say, send }
 import ./harness/expected {
   already_seated, bid_warning, last_lines, lion_has_left, lion_is_out_of_time, move_warning,
-  no_free_seat, no_last_match, no_tables, not_a_command, not_in_a_match, opening_with_a_clock,
-  out_of_time, waiting_at, welcome, you_leave,
+  no_free_seat, no_last_match, no_tables, not_a_command, not_in_a_match, out_of_time, waiting_at,
+  welcome, you_leave,
 }
+import ./harness/matches {
+  Seat, let_bob_win_the_bid, place_bob, play_four_turns, play_to_the_end, play_up_to_the_last_move,
+  seat_ann_and_bob,
+}
+import ./harness/stopwatch { Stopwatch }
 
 fn with_server(scenario: fn()) {
   scenarios.run(main, settings: ["--listen", "127.0.0.1:8090"], scenario)
 }
-
-// Sends text on the named connection, which stays open, and returns what arrives within a second.
-fn send(player: Str, text: Str) -> Text { write_bytes(player, text, 1s).bytes().utf8_lossy() }
-
-fn receive(player: Str) -> Text { send(player, "") }
-
-fn say(player: Str, line: Str) -> Text { send(player, "{line}\n") }
-
-fn connect(player: Str) { expect receive(player) == welcome }
 
 test "a typo doesn't end the connection, and quit does" with scenarios {
   with_server(() => {
@@ -42,25 +39,6 @@ test "gardens shows every map" with scenarios {
     expect maps.starts_with("The patio, up to 5 turns:\n")
     expect maps.count("(G)") == 3
   })
-}
-
-// Bids `bid`, or the whole purse if that's less, and takes the first move on offer. Returns the
-// match's last message.
-fn play_to_the_end(player: Str, take message: Text, bid: Int) -> Text {
-  while not message.contains("REVIEW") {
-    question = message.lines().last() else panic("there's no prompt")
-    answer = if question.strip_prefix("Your move: ") is some(moves) {
-      moves.trim_suffix("?").cut(',').0
-    } else {
-      purse =
-        question.trim_prefix("Your bid, 0 to ").trim_suffix("?").to_int() else panic("no prompt")
-      "{min(bid, purse)}"
-    }
-
-    message = say(player, answer)
-  }
-
-  message
 }
 
 test "a player can take either side against the server, and then play again" with scenarios {
@@ -107,19 +85,9 @@ test "a bid below 0 is told so, and isn't called too much" with scenarios {
   })
 }
 
-// Ann hosts as the eagle, and Bob joins as the lion.
-fn seat_ann_and_bob() {
-  connect("ann")
-  connect("bob")
-  expect say("ann", "host eagle patio") == waiting_at(1)
-  expect say("bob", "tables") == "Type 'join 1' to be the lion in the patio.\n"
-  expect say("bob", "join 1").ends_with("The lion has the feather.\nYour bid, 0 to 20?\n")
-  expect receive("ann").contains("You are the eagle")
-}
-
 test "two players play a match, and both get the review" with scenarios {
   with_server(() => {
-    seat_ann_and_bob()
+    _ = seat_ann_and_bob()
     expect say("ann", "5") == "You bid 5. Waiting for the lion.\n"
     expect receive("bob") == "The eagle has bid.\nYour bid, 0 to 20?\n"
     expect say("bob", "5").ends_with("Your move: walk left, pounce left?\n")
@@ -145,7 +113,7 @@ test "two players play a match, and both get the review" with scenarios {
 
 test "a third player can't take a seat, act for one or hear the match" with scenarios {
   with_server(() => {
-    seat_ann_and_bob()
+    _ = seat_ann_and_bob()
     connect("eve")
     expect say("eve", "join 1") == no_free_seat
     expect say("eve", "bid 20") == not_in_a_match
@@ -168,7 +136,7 @@ test "when several join at once, just one gets the seat" with scenarios {
 
 test "bids that arrive together are settled once" with scenarios {
   with_server(() => {
-    seat_ann_and_bob()
+    _ = seat_ann_and_bob()
     lines = [("ann", "7"), ("bob", "2")]
     replies =
       simulate(only: [], () => tasks.map(lines, ((who, bid)) => say(who, bid) + receive(who)))
@@ -179,7 +147,7 @@ test "bids that arrive together are settled once" with scenarios {
 test "the server takes over from a player who goes, and their bid stands" with scenarios {
   how = each("leave", "quit", "hang up")
   with_server(() => {
-    seat_ann_and_bob()
+    _ = seat_ann_and_bob()
     _ = say("bob", "6")
     _ = receive("ann")
     if how == "hang up" { close("bob") } else { _ = say("bob", how) }
@@ -197,7 +165,7 @@ test "the one who stays can finish, wherever in a turn the other is cut off" wit
     each([], [("ann", "3")], [("ann", "3"), ("bob", "4")], [("ann", "4"), ("bob", "3")])
   how = each("hang up", "long line")
   with_server(() => {
-    seat_ann_and_bob()
+    _ = seat_ann_and_bob()
     for (who, bid) in bids { _ = say(who, bid) }
     _ = receive("ann")
     if how == "hang up" { close("bob") } else { _ = say("bob", "x".repeat(300)) }
@@ -224,7 +192,7 @@ test "the one who stays can finish, when the other is dropped for half a line" w
 
 test "a bid isn't lost if the other player goes at the same moment" with scenarios {
   with_server(() => {
-    seat_ann_and_bob()
+    _ = seat_ann_and_bob()
     lines = [("ann", "7"), ("bob", "quit")]
     replies = simulate(only: [], () => tasks.map(lines, ((who, line)) => say(who, line)))
     message = replies[0] + receive("ann")
@@ -235,7 +203,7 @@ test "a bid isn't lost if the other player goes at the same moment" with scenari
 
 test "both players can go at the same moment, and then play again" with scenarios {
   with_server(() => {
-    seat_ann_and_bob()
+    _ = seat_ann_and_bob()
     _ = say("ann", "7")
     replies = simulate(only: [], () => tasks.map(["ann", "bob"], who => say(who, "leave")))
     for reply in replies { expect reply.ends_with(you_leave) }
@@ -245,7 +213,7 @@ test "both players can go at the same moment, and then play again" with scenario
 
 test "a player who comes back doesn't get the seat, or its news" with scenarios {
   with_server(() => {
-    seat_ann_and_bob()
+    _ = seat_ann_and_bob()
     _ = say("bob", "6")
     close("bob")
     connect("bob")
@@ -256,30 +224,6 @@ test "a player who comes back doesn't get the seat, or its news" with scenarios 
   })
 }
 
-// The times in a match count from when Bob joins Ann's table.
-data Stopwatch { started_ms: Int }
-
-fn start_a_timed_match() -> Stopwatch {
-  connect("bob")
-  _ = say("ann", "host eagle patio")
-  watch = Stopwatch { started_ms: checkpoint().at }
-  expect say("bob", "join 1").starts_with(opening_with_a_clock)
-  expect receive("ann").starts_with(opening_with_a_clock)
-  watch
-}
-
-fn Stopwatch.time_until(self, time: Duration) -> Duration {
-  time - Duration.from_ms(checkpoint().at - @started_ms)
-}
-
-fn Stopwatch.wait_until(self, time: Duration) { wait(@time_until(time)) }
-
-// What a player is sent at that time, give or take 20 ms. They mustn't be sent anything before.
-fn Stopwatch.receive_at(self, time: Duration, player: Str) -> Text {
-  expect write_bytes(player, "", @time_until(time - 20ms)).bytes().utf8_lossy() == ""
-  write_bytes(player, "", 40ms).bytes().utf8_lossy()
-}
-
 test "the rules mention the clock" {
   expect guide.rules.contains("You have 2 minutes for each bid and\neach move")
 }
@@ -287,7 +231,7 @@ test "the rules mention the clock" {
 test "a player who doesn't bid loses the seat, and the other plays on with no clock"
     with scenarios {
   with_server(() => {
-    watch = start_a_timed_match()
+    watch = seat_ann_and_bob()
     watch.wait_until(10s)
     _ = say("ann", "5")
     watch.wait_until(1m)
@@ -305,18 +249,6 @@ test "a player who doesn't bid loses the seat, and the other plays on with no cl
     expect play_to_the_end("ann", message, 3).contains("The griffin eats")
     expect receive("bob") == ""
   })
-}
-
-// At 1:20 Bob wins the first turn's bids.
-fn let_bob_win_the_bid() -> Stopwatch {
-  watch = start_a_timed_match()
-  watch.wait_until(1m + 19s)
-  _ = say("ann", "0")
-  _ = receive("bob")
-  watch.wait_until(1m + 20s)
-  expect say("bob", "5").ends_with("Your move: walk left, pounce left?\n")
-  _ = receive("ann")
-  watch
 }
 
 test "each bid and each move has 2 minutes of its own" with scenarios {
@@ -356,7 +288,7 @@ test "a player who doesn't move loses the seat, whatever they send" with scenari
 
 test "the clock runs for a player who has stopped reading" with scenarios {
   with_server(() => {
-    watch = start_a_timed_match()
+    watch = seat_ann_and_bob()
     _ = say("ann", "5")
     watch.wait_until(1m + 50s)
     _ = write_bytes("bob", "gardens\n".repeat(500), 0s)
@@ -364,14 +296,9 @@ test "the clock runs for a player who has stopped reading" with scenarios {
   })
 }
 
-// Sends a line many times over, and reads none of the replies.
-fn flood(player: Str, line: Str, count: Size) {
-  expect write_bytes(player, "{line}\n".repeat(count), 0s).bytes().is_empty()
-}
-
 // Ann bids 3, and Bob asks for the maps 8,000 times and stops reading.
 fn let_bob_fall_behind() -> Stopwatch {
-  watch = start_a_timed_match()
+  watch = seat_ann_and_bob()
   _ = say("ann", "3")
   _ = receive("bob")
   flood("bob", "gardens", 8000)
@@ -410,21 +337,6 @@ test "a player who never catches up loses the seat at 2 minutes, and the connect
   })
 }
 
-type Seat = nowhere | standing | after_a_match | hosting | against_server | against_person
-
-fn place_bob(seat: Seat) {
-  match seat {
-    :nowhere => connect("bob")
-    :standing => _ = say("bob", "tables")
-    :after_a_match => _ = play_four_turns()
-    :hosting => _ = say("bob", "host")
-    :against_server => _ = say("bob", "play")
-    :against_person => _ = start_a_timed_match()
-  }
-
-  _ = receive("bob")
-}
-
 type Backlog = Int where 1 <= it <= 1000
 type Lateness = Int where 1 <= it < 120  // In seconds, from when a bid or a move fell due.
 type Lapse = Int where 0 <= it <= 180    // In seconds.
@@ -458,7 +370,7 @@ test "whenever a player falls behind, the other waits 2 minutes, and they're let
   has_move: Bool,
 ) with scenarios {
   with_server(() => {
-    watch = if has_move { let_bob_win_the_bid() } else { start_a_timed_match() }
+    watch = if has_move { let_bob_win_the_bid() } else { seat_ann_and_bob() }
     due = if has_move { 1m + 20s } else { 0s }
     if not has_move { _ = say("ann", "3") }
     watch.wait_until(due + 1s * fall + 500ms)
@@ -472,7 +384,7 @@ test "whenever a player falls behind, the other waits 2 minutes, and they're let
 
 test "if neither bids in time, the match is dropped" with scenarios {
   with_server(() => {
-    watch = start_a_timed_match()
+    watch = seat_ann_and_bob()
     expect watch.receive_at(1m + 30s, "ann") == bid_warning
     expect receive("bob") == bid_warning
     expect watch.receive_at(2m, "ann") == out_of_time
@@ -485,7 +397,7 @@ test "if neither bids in time, the match is dropped" with scenarios {
 test "a bid that comes as time runs out either stands or isn't taken" with scenarios {
   offset = each(-2ms, 0ms, 1ms, 2ms)
   with_server(() => {
-    watch = start_a_timed_match()
+    watch = seat_ann_and_bob()
     watch.wait_until(2m + offset)
     lines = [("ann", "5"), ("bob", "6")]
     replies = simulate(only: [], () => {
@@ -509,7 +421,7 @@ test "each table has its own clock, whenever its match began" with scenarios {
       player = "guest {index}"
       connect(player)
       _ = tasks.sleep(11s * (8 - index))
-      watch = Stopwatch { started_ms: checkpoint().at }
+      watch = Stopwatch.start()
       _ = say(player, "join {index + 1}")
       expect watch.receive_at(1m + 30s, player) == bid_warning
       expect watch.receive_at(2m, player) == out_of_time
@@ -519,7 +431,7 @@ test "each table has its own clock, whenever its match began" with scenarios {
 
 test "the clock stops when a player leaves" with scenarios {
   with_server(() => {
-    watch = start_a_timed_match()
+    watch = seat_ann_and_bob()
     watch.wait_until(1m)
     _ = say("bob", "leave")
     _ = receive("ann")
@@ -569,12 +481,6 @@ test "a line that's too long ends the connection" with scenarios {
     connect("ann")
     expect say("ann", "x".repeat(300)) == "That line is too long. Goodbye.\n"
   })
-}
-
-fn expect_dropped_as_quiet(player: Str) {
-  reply = write_bytes(player, "", 1s)
-  expect reply.bytes() == "You've been quiet for too long. Goodbye.\n"
-  expect reply.is_closed()
 }
 
 test "a client that never asks for anything, or sends half a line, gets 10 minutes" with scenarios {
@@ -685,7 +591,7 @@ test "a newcomer keeps the last place while reading the welcome" with scenarios 
 
 test "those who never type hold a full server's places for their 10 minutes" with scenarios {
   with_places(96, () => {
-    watch = Stopwatch { started_ms: checkpoint().at }
+    watch = Stopwatch.start()
     _ = tasks.map_index(96, i => connect("player {i}"))
     wait(10s)
     _ = tasks.map_index(20, i => expect_turned_away("caller {i}"))
@@ -767,26 +673,6 @@ const four_turn_review = """
 
   """
 
-// Ann, the eagle, beats Bob. Returns the last message that each is sent.
-fn play_four_turns() -> (Text, Text) {
-  seat_ann_and_bob()
-  play_up_to_the_last_move()
-  (say("ann", "fly right"), receive("bob"))
-}
-
-fn play_up_to_the_last_move() {
-  turns = [(4, 0, "ann", "fly right"), (1, 1, "bob", "pounce right"), (2, 9, "bob", "walk left")]
-  for (eagle, lion, mover, move) in turns {
-    _ = say("ann", "{eagle}")
-    _ = say("bob", "{lion}")
-    _ = say(mover, move)
-  }
-
-  _ = say("ann", "10")
-  _ = say("bob", "5")
-  _ = receive("ann")
-}
-
 test "a match ends by naming the turn where each player last lost a forced win" with scenarios {
   with_server(() => {
     (ann, bob) = play_four_turns()
@@ -831,7 +717,7 @@ test "a match that a player left, or was timed out of, doesn't replace their las
 
 test "a match that ends as the server takes a seat is only the other player's" with scenarios {
   with_server(() => {
-    seat_ann_and_bob()
+    _ = seat_ann_and_bob()
     play_up_to_the_last_move()
     _ = say("ann", "leave")
     expect receive("bob").contains(four_turn_review)
@@ -966,7 +852,7 @@ const bid_five = "A bid of 5 would keep it won for you.\nYour bid, 0 to 20?\n"
 test "there are no hints until the server has the other seat, and the clock runs on"
     with scenarios {
   with_server(() => {
-    watch = start_a_timed_match()
+    watch = seat_ann_and_bob()
     _ = say("ann", "7")
     _ = receive("bob")
     expect say("ann", "hint") == "{no_hints}You bid 7. Waiting for the lion.\n"
@@ -1000,7 +886,7 @@ test "a review lists the turns with a hint, and a retry keeps the earlier ones" 
 
 test "a hint that was refused isn't in the review" with scenarios {
   with_server(() => {
-    seat_ann_and_bob()
+    _ = seat_ann_and_bob()
     for who in ["ann", "bob"] { expect say(who, "hint").starts_with(no_hints) }
     close("bob")
     expect not play_to_the_end("ann", receive("ann"), 3).contains("hint")
@@ -1040,7 +926,7 @@ const review_with_a_head_start = """
 
 test "a match, its review and its retries go by the purses that a gift left" with scenarios {
   with_server(() => {
-    seat_ann_and_bob()
+    _ = seat_ann_and_bob()
     expect say("bob", "give 5") == "{lion_gives_five}Your bid, 0 to 15?\n"
     expect receive("ann") == "{lion_gives_five}Your bid, 0 to 25?\n"
     for who in ["ann", "bob"] { expect say(who, "look").contains(head_start) }
@@ -1063,7 +949,7 @@ test "a match, its review and its retries go by the purses that a gift left" wit
 
 test "both players can give, more than once, and down to an empty purse" with scenarios {
   with_server(() => {
-    seat_ann_and_bob()
+    _ = seat_ann_and_bob()
     _ = say("bob", "give 5")
     _ = receive("ann")
     gift = "The eagle gives 2 to the lion.\nPurses: eagle 23, lion 17. The lion has the feather.\n"
@@ -1082,7 +968,7 @@ test "both players can give, more than once, and down to an empty purse" with sc
 test "a player can give after the other has bid, but not once the bids are revealed"
     with scenarios {
   with_server(() => {
-    seat_ann_and_bob()
+    _ = seat_ann_and_bob()
     _ = say("ann", "7")
     _ = receive("bob")
     expect say("bob", "give 5") == "{lion_gives_five}Your bid, 0 to 15?\n"
@@ -1098,7 +984,7 @@ test "a player can give after the other has bid, but not once the bids are revea
 test "a gift that's out of range or mistyped changes nothing, and the other isn't told"
     with scenarios {
   with_server(() => {
-    seat_ann_and_bob()
+    _ = seat_ann_and_bob()
     for amount in ["0", "-3", "21", "99999999999999999999", "-99999999999999999999"] {
       expect say("ann", "give {amount}") == "{bad_gift}Your bid, 0 to 20?\n"
     }
@@ -1115,7 +1001,7 @@ test "a gift that's out of range or mistyped changes nothing, and the other isn'
 test "a player who has bid can't give, so their bid stays covered and secret" with scenarios {
   bid = each(0, 7, 20)
   with_server(() => {
-    seat_ann_and_bob()
+    _ = seat_ann_and_bob()
     waiting = say("ann", "{bid}")
     _ = receive("bob")
     for amount in [1, 20] {
@@ -1130,7 +1016,7 @@ test "a player who has bid can't give, so their bid stays covered and secret" wi
 
 test "a gift doesn't restart the clock, and stands when its giver runs out of time" with scenarios {
   with_server(() => {
-    watch = start_a_timed_match()
+    watch = seat_ann_and_bob()
     watch.wait_until(1m)
     _ = say("bob", "give 5")
     _ = receive("ann")
@@ -1160,7 +1046,7 @@ test "outside a match, a gift is answered as look is, and isn't kept for later" 
 
 test "gifts that arrive together are each made once" with scenarios {
   with_server(() => {
-    seat_ann_and_bob()
+    _ = seat_ann_and_bob()
     lines = [("ann", "give 2"), ("bob", "give 7")]
     replies =
       simulate(only: [], () => tasks.map(lines, ((who, line)) => say(who, line) + receive(who)))
@@ -1172,7 +1058,7 @@ test "gifts that arrive together are each made once" with scenarios {
 
 test "a gift that comes as the other player leaves is either made or refused" with scenarios {
   with_server(() => {
-    seat_ann_and_bob()
+    _ = seat_ann_and_bob()
     lines = [("ann", "leave"), ("bob", "give 5")]
     replies = simulate(only: [], () => tasks.map(lines, ((who, line)) => say(who, line)))
     is_made = replies[1].contains(lion_gives_five)
@@ -1185,7 +1071,7 @@ const big = "9".repeat(30)
 
 test "a very long bid is judged by its value" with scenarios {
   with_server(() => {
-    seat_ann_and_bob()
+    _ = seat_ann_and_bob()
     question = "Your bid, 0 to 20?\n"
     too_much: List<Text> = [
       "bid 9223372036854775808",

@@ -1,32 +1,24 @@
 import clock { FakeRandom }
 import random
-import ./command
 import ./garden { Move }
+import ./harness/sitting { Rival, Sitting }
 import ./model { Model }
 import ./referee
 
-const start = MonotonicTime.distant_past()
+// The pub names are for harness/sitting.tests and its users, which can't see inside a Lobby.
 
-type Who = Int where 0 <= it <= 2
-type SmallBid = Int where -1 <= it <= 21
-type SmallTurn = Int where 0 <= it <= 6
+pub const start = MonotonicTime.distant_past()
 
-type Step =
-  | play(Side, Skill)
-  | host(Side)
-  | join_latest
-  | retry(SmallTurn?, Skill?)
-  | bid(SmallBid)
-  | give(SmallBid)
-  | steer(Move)
-  | finish_turn
-  | look
-  | leave
-  | reconnect
-  | wait_a_while
+pub fn empty_lobby() -> Lobby { Lobby {} }
+
+pub fn has_matches(state: Lobby) -> Bool { not state.rooms.is_empty() }
+
+pub fn people_at(state: Lobby, table: Int) -> Size { state.rooms.at(table).people().size }
+
+pub fn is_standing(state: Lobby, id: Int) -> Bool { state.players.at(id).place == :standing }
 
 // Each seat and each offer belongs to a player who knows it, and the other way around.
-fn expect_consistent(state: Lobby) {
+pub fn expect_consistent(state: Lobby) {
   var hosts = 0, seated = 0
   state.players.each((id, player) => match player.place {
     :standing => {}
@@ -48,6 +40,24 @@ fn expect_consistent(state: Lobby) {
     expect match_room.people().any(((side, _)) => match_room.look(side).ends_with("?\n"))
   })
 }
+
+type Who = Int where 0 <= it <= 2
+type SmallBid = Int where -1 <= it <= 21
+type SmallTurn = Int where 0 <= it <= 6
+
+type Step =
+  | play(Side, Skill)
+  | host(Side)
+  | join_latest
+  | retry(SmallTurn?, Skill?)
+  | bid(SmallBid)
+  | give(SmallBid)
+  | steer(Move)
+  | finish_turn
+  | look
+  | leave
+  | reconnect
+  | wait_a_while
 
 fn requests(state: Lobby, step: Step) -> List<Request> {
   match step {
@@ -110,82 +120,6 @@ test "a long list of tables shows the newest" {
   expect state.list_offers().ends_with("'join 4' to be the eagle in the maze.\nAnd 3 more.\n")
 }
 
-// Who a match is against. One who `leaves` does so after a few answers, at any point of a turn.
-type Rival = stays | leaves | gentle | fierce
-
-// A lobby with one match in it, and all that each of the two players has been sent.
-type Sitting { lobby: Lobby = Lobby {}, sent: List<Text> = ["", ""], now: MonotonicTime = start }
-
-// Players 0 and 1 have the ids 1 and 2. Player 0 takes `side`, and has the feather.
-fn Sitting.new(layout: Layout, side: Side, rival: Rival) -> Sitting {
-  var sitting = Sitting {}
-  for _ in 0..2 { _ = sitting.lobby.arrive() }
-  if rival is :gentle | :fierce {
-    sitting.say(0, "play {side.name} {layout.name} {rival.name}")
-  } else {
-    sitting.say(1, "host {side.other().name} {layout.name}")
-    sitting.say(0, "join 1")
-  }
-
-  sitting
-}
-
-fn Sitting.say(edit self, player: Int, line: Str) {
-  some(:request(request)) = command.parse(line) else panic("that isn't a request: {line}")
-  var tx = Tx.for_test()
-  @lobby.handle(edit tx, player + 1, request, @now)
-  _ = @collect()
-}
-
-fn Sitting.reply_to(edit self, player: Int, line: Str) -> Text {
-  already_sent = @sent[player].size
-  @say(player, line)
-  @sent[player][already_sent..]
-}
-
-// Returns what each player has been sent since the last call.
-fn Sitting.collect(edit self) -> List<Text> {
-  expect_consistent(@lobby)
-  news = List.filled_by(2, index => @lobby.take_output(index + 1))
-  for index in 0..2 { @sent[index].add(news[index]) }
-  news
-}
-
-// Lets time pass, and then does as the timekeeper would. Returns what each player is sent.
-fn Sitting.wait(edit self, time: Duration) -> List<Text> {
-  var tx = Tx.for_test()
-  @now += time
-  for (_, table) in @lobby.alarms_until(@now) { @lobby.check_clock(edit tx, table, @now) }
-  @collect()
-}
-
-fn Sitting.question(self, player: Int) -> Str? {
-  (try @sent[player].lines().last()).strip_suffix("?")
-}
-
-// The most that a player may bid, if they're being asked to.
-fn Sitting.purse(self, player: Int) -> Int? {
-  (try (try @question(player)).strip_prefix("Your bid, 0 to ")).to_int()
-}
-
-// Has a player who's being asked something answer at random. Returns who, and what they typed.
-fn Sitting.answer(edit self, edit rng: random.Rng) -> (Int, Text) {
-  asked = [0, 1].filter(player => @question(player) is not none)
-  player = copy rng.choice(asked) else panic("nobody is being asked anything")
-  line: Text = if @purse(player) is some(purse) {
-    // Small bids make for ties, and for a lead that changes hands.
-    "{rng.below(1 + min(purse, if rng.below(4) == 0 { 40 } else { 6 }))}"
-  } else {
-    moves = (@question(player) else "").trim_prefix("Your move: ").split(',').list()
-    moves[rng.below(moves.size)].trim()
-  }
-
-  @say(player, line)
-  (player, line)
-}
-
-fn Sitting.is_over(self) -> Bool { @lobby.rooms.is_empty() }
-
 test "a bid of any size below 0 is told so, unless its player has already bid" (
   digits: List<u64>,
   has_bid: Bool,
@@ -210,8 +144,7 @@ test "all that a player is sent in a match agrees with a plain model of that gar
     var sitting = Sitting(layout, side, rival), typed: List<List<Text>> = [[], []]
     leaves_after = if rival == :leaves { rng.below(6) } else { -1 }
     while not sitting.is_over() {
-      if typed[0].size + typed[1].size == leaves_after
-          and sitting.lobby.rooms.at(1).people().size == 2 {
+      if typed[0].size + typed[1].size == leaves_after and people_at(sitting.lobby, 1) == 2 {
         sitting.say(1, "leave")
       } else {
         (player, line) = sitting.answer(edit rng)
@@ -238,13 +171,6 @@ fn choices_in(turns: [referee.Played], side: Side) -> List<Text> {
   }
 
   choices
-}
-
-// Plays on at random, while player 0 asks for a hint now and then.
-fn Sitting.finish_with_hints(edit self, edit rng: random.Rng) {
-  while not @is_over() {
-    if rng.below(3) == 0 { @say(0, "hint") } else { _ = @answer(edit rng) }
-  }
 }
 
 test "retry after retry goes on from its turn as the model says, with its hints and their marks" {
@@ -344,7 +270,7 @@ test "whatever two players do, each is warned at 1:30 and out at 2:00" (seed: u6
       for player in 0..2 {
         if seconds_asked[player] == 120 {
           expect news[player] == "You ran out of time, and leave the table.\n"
-          expect sitting.lobby.players.at(player + 1).place == :standing
+          expect is_standing(sitting.lobby, player + 1)
         } else if seconds_asked[1 - player] == 120 {
           rival = if player == 0 { "lion" } else { "eagle" }
           expect news[player].starts_with("The {rival} ran out of time, and the gentle server ")
@@ -381,12 +307,12 @@ fn overheard(sitting: Sitting, viewer: Int, amount: Int) -> Text {
   world.say(bidder, "0")
   onlooker = world.lobby.arrive()
   for request in [Request.look, :tables, :join(1), :act(:bid(0))] {
-    world.lobby.handle(edit tx, onlooker, request, start)
+    world.lobby.handle(edit tx, onlooker, request, world.now)
   }
 
   var stalled = copy world
   for _ in 0..5 {
-    stalled.sent[viewer].add("[{stalled.now - start}]")
+    stalled.sent[viewer].add("[{stalled.now - world.now}]")
     _ = stalled.wait(30s)
   }
 

@@ -250,47 +250,6 @@ test "a match with gifts, its review and a retry go by the purses that the model
   }
 }
 
-// The test keeps a stopwatch for each player, which starts when they're first asked for a bid or a
-// move, and stops when they give it.
-test "whatever two players do, each is warned at 1:30 and out at 2:00" (seed: u64) {
-  var rng = random.new(seed), sitting = Sitting(:patio, :eagle, :stays)
-  var seconds_asked = [0, 0]
-  while not sitting.is_over() {
-    for _ in 0..[0, 1, 29, 89, 90, 119, 120][rng.below(7)] {
-      if rng.below(10) == 0 {
-        sitting.say(rng.below(2), ["look", "-1", "41", "hint", "give 1"][rng.below(5)])
-      }
-
-      questions = [0, 1].map(player => sitting.question(player).map(question => "{question}?\n"))
-      for player in 0..2 {
-        if questions[player] is not none { seconds_asked[player] += 1 }
-      }
-
-      news = sitting.wait(1s)
-      for player in 0..2 {
-        if seconds_asked[player] == 120 {
-          expect news[player] == "You ran out of time, and leave the table.\n"
-          expect is_standing(sitting.lobby, player + 1)
-        } else if seconds_asked[1 - player] == 120 {
-          rival = if player == 0 { "lion" } else { "eagle" }
-          expect news[player].starts_with("The {rival} ran out of time, and the gentle server ")
-        } else if seconds_asked[player] == 90 {
-          expect news[player] == "You have 30 seconds left.\n{questions[player] else ""}"
-        } else {
-          expect news[player] == ""
-        }
-      }
-
-      if seconds_asked.has(120) {
-        expect sitting.wait(1h) == ["", ""]
-        return
-      }
-    }
-
-    seconds_asked[sitting.answer(edit rng).0] = 0
-  }
-}
-
 // All that `viewer` and an onlooker are sent once the other player has bid `amount`, whatever any
 // of them tries short of the viewer's own bid, and whether the bidder leaves or time runs out.
 fn overheard(sitting: Sitting, viewer: Int, amount: Int) -> Text {

@@ -1,13 +1,12 @@
 // These tests run the real main on a simulated network and clock.
-import sim
 import tasks
 import server/scenarios { checkpoint, close, send_sigterm, wait, write_bytes }
 import ./guide
 import ./harness/client { connect, expect_dropped_as_quiet, flood, receive, say, send }
 import ./harness/expected {
-  already_seated, bid_warning, last_lines, lion_has_left, lion_is_out_of_time, move_warning,
-  no_free_seat, no_last_match, no_tables, not_a_command, not_in_a_match, out_of_time, waiting_at,
-  welcome, you_leave,
+  already_seated, bid_warning, last_lines, lion_has_left, lion_is_out_of_time, no_free_seat,
+  no_last_match, no_tables, not_a_command, not_in_a_match, out_of_time, waiting_at, welcome,
+  you_leave,
 }
 import ./harness/matches {
   Seat, let_bob_win_the_bid, place_bob, play_four_turns, play_to_the_end, play_up_to_the_last_move,
@@ -15,7 +14,7 @@ import ./harness/matches {
 }
 import ./harness/stopwatch { Stopwatch }
 
-fn with_server(scenario: fn()) {
+pub fn with_server(scenario: fn()) {
   scenarios.run(main, settings: ["--listen", "127.0.0.1:8090"], scenario)
 }
 
@@ -56,20 +55,6 @@ test "a player can take either side against the server, and then play again" wit
     expect ending.contains("A bid of 4 would have kept it won for the {side}.")
     expect say("ann", "bid 1") == not_in_a_match
     expect say("ann", "play").contains("Turn 1.")
-  })
-}
-
-test "a player may think for most of an hour, time after time, and may leave" with scenarios {
-  with_server(() => {
-    connect("ann")
-    opening = say("ann", "play")
-    for _ in 0..25 {
-      wait(59m)
-      expect opening.ends_with(say("ann", "look"))
-    }
-
-    expect say("ann", "leave") == you_leave
-    expect say("ann", "look") == not_in_a_match
   })
 }
 
@@ -224,78 +209,6 @@ test "a player who comes back doesn't get the seat, or its news" with scenarios 
   })
 }
 
-test "the rules mention the clock" {
-  expect guide.rules.contains("You have 2 minutes for each bid and\neach move")
-}
-
-test "a player who doesn't bid loses the seat, and the other plays on with no clock"
-    with scenarios {
-  with_server(() => {
-    watch = seat_ann_and_bob()
-    watch.wait_until(10s)
-    _ = say("ann", "5")
-    watch.wait_until(1m)
-    for line in ["look", "hlep", "21"] { _ = say("bob", line) }
-
-    expect watch.receive_at(1m + 30s, "bob") == bid_warning
-    expect receive("ann") == ""
-    expect watch.receive_at(2m, "bob") == out_of_time
-    message = receive("ann")
-    expect message.starts_with("{lion_is_out_of_time}Bids: eagle 5, lion ")
-    expect say("bob", "bid 3") == not_in_a_match
-
-    wait(10m)
-    expect receive("ann") == ""
-    expect play_to_the_end("ann", message, 3).contains("The griffin eats")
-    expect receive("bob") == ""
-  })
-}
-
-test "each bid and each move has 2 minutes of its own" with scenarios {
-  with_server(() => {
-    watch = let_bob_win_the_bid()
-    expect watch.receive_at(2m + 50s, "bob") == move_warning
-    expect receive("ann") == ""
-    watch.wait_until(3m + 19s)
-    expect say("bob", "walk left").starts_with("The lion walks left.\n")
-
-    watch.wait_until(5m + 18s)
-    expect say("ann", "1").ends_with(
-      "You have 30 seconds left.\nYour bid, 0 to 25?\nYou bid 1. Waiting for the lion.\n"
-    )
-    expect say("bob", "2").contains("Bids: eagle 1, lion 2.")
-  })
-}
-
-test "a player who doesn't move loses the seat, whatever they send" with scenarios {
-  text = each("", "wal", "fly left\n")
-  with_server(() => {
-    watch = let_bob_win_the_bid()
-    var heard = ""
-    for round in 1..12 {
-      watch.wait_until(1m + 20s + 10s * round)
-      heard.add(send("bob", text))
-    }
-
-    expect heard.count(move_warning) == 1
-    message = watch.receive_at(3m + 20s, "ann")
-    expect message.starts_with("{lion_is_out_of_time}The lion ") and message.contains("\nTurn 2. ")
-    expect message.contains("Purses: eagle 25, lion 15. The lion has the feather.\n")
-    expect receive("bob") == out_of_time
-    expect play_to_the_end("ann", message, 3).contains("The griffin eats")
-  })
-}
-
-test "the clock runs for a player who has stopped reading" with scenarios {
-  with_server(() => {
-    watch = seat_ann_and_bob()
-    _ = say("ann", "5")
-    watch.wait_until(1m + 50s)
-    _ = write_bytes("bob", "gardens\n".repeat(500), 0s)
-    expect watch.receive_at(2m, "ann").starts_with(lion_is_out_of_time)
-  })
-}
-
 // Ann bids 3, and Bob asks for the maps 8,000 times and stops reading.
 fn let_bob_fall_behind() -> Stopwatch {
   watch = seat_ann_and_bob()
@@ -382,73 +295,6 @@ test "whenever a player falls behind, the other waits 2 minutes, and they're let
   })
 }
 
-test "if neither bids in time, the match is dropped" with scenarios {
-  with_server(() => {
-    watch = seat_ann_and_bob()
-    expect watch.receive_at(1m + 30s, "ann") == bid_warning
-    expect receive("bob") == bid_warning
-    expect watch.receive_at(2m, "ann") == out_of_time
-    expect receive("bob") == out_of_time
-    expect say("ann", "tables") == no_tables
-    for who in ["ann", "bob"] { expect say(who, "play").ends_with("Your bid, 0 to 20?\n") }
-  })
-}
-
-test "a bid that comes as time runs out either stands or isn't taken" with scenarios {
-  offset = each(-2ms, 0ms, 1ms, 2ms)
-  with_server(() => {
-    watch = seat_ann_and_bob()
-    watch.wait_until(2m + offset)
-    lines = [("ann", "5"), ("bob", "6")]
-    replies = simulate(only: [], () => {
-      sim.set_max_delay(2ms)
-      tasks.map(lines, ((who, bid)) => say(who, bid) + receive(who))
-    })
-
-    // Whoever was in time sees their own bid settled, against a person's or the server's.
-    for index, bid in ["Bids: eagle 5, ", ", lion 6. "] {
-      is_out = replies[index].contains(out_of_time)
-      expect replies[index].contains(bid) != is_out
-      expect replies[index].contains(not_in_a_match) == is_out
-    }
-  })
-}
-
-test "each table has its own clock, whenever its match began" with scenarios {
-  with_server(() => {
-    for table in 1..=8 { _ = say("host {table}", "host") }
-    _ = tasks.map_index(8, index => {
-      player = "guest {index}"
-      connect(player)
-      _ = tasks.sleep(11s * (8 - index))
-      watch = Stopwatch.start()
-      _ = say(player, "join {index + 1}")
-      expect watch.receive_at(1m + 30s, player) == bid_warning
-      expect watch.receive_at(2m, player) == out_of_time
-    })
-  })
-}
-
-test "the clock stops when a player leaves" with scenarios {
-  with_server(() => {
-    watch = seat_ann_and_bob()
-    watch.wait_until(1m)
-    _ = say("bob", "leave")
-    _ = receive("ann")
-    watch.wait_until(30m)
-    expect say("ann", "5").starts_with("Bids: eagle 5, lion ")
-    expect receive("bob") == ""
-  })
-}
-
-test "a match against the server has no clock" with scenarios {
-  with_server(() => {
-    expect not say("ann", "play").contains("minutes")
-    wait(30m)
-    expect say("ann", "5").starts_with("Bids: eagle 5, lion ")
-  })
-}
-
 test "a table closes when its host goes" with scenarios {
   with_server(() => {
     connect("bob")
@@ -480,76 +326,6 @@ test "a line that's too long ends the connection" with scenarios {
   with_server(() => {
     connect("ann")
     expect say("ann", "x".repeat(300)) == "That line is too long. Goodbye.\n"
-  })
-}
-
-test "a client that never asks for anything, or sends half a line, gets 10 minutes" with scenarios {
-  text = each("", "help\n", "wal", "play\nwal", "host\nwal")
-  with_server(() => {
-    connect("ann")
-    _ = send("ann", text)
-    wait(9m + 55s)
-    expect receive("ann") == ""
-    wait(5s)
-    expect_dropped_as_quiet("ann")
-  })
-}
-
-test "a player who is quiet for an hour is dropped, wherever they are" with scenarios {
-  line = each("tables", "host", "play")
-  with_server(() => {
-    connect("ann")
-    _ = say("ann", line)
-    wait(59m + 55s)
-    expect receive("ann") == ""
-    wait(5s)
-    expect_dropped_as_quiet("ann")
-  })
-}
-
-test "an absent host's table goes after an hour" with scenarios {
-  with_server(() => {
-    _ = say("ann", "host")
-    wait(59m)
-    expect say("bob", "tables").ends_with("Type 'join 1' to be the lion in the orchard.\n")
-    wait(1m)
-    expect_dropped_as_quiet("ann")
-    expect say("bob", "tables") == no_tables
-  })
-}
-
-test "the hour starts again when a player is sent a line" with scenarios {
-  with_server(() => {
-    _ = say("ann", "host")
-    wait(59m + 30s)
-    _ = say("bob", "join 1")
-    wait(90s)
-    expect say("ann", "5").ends_with("You bid 5. Waiting for the lion.\n")
-  })
-}
-
-test "the hour starts again when a player sends a line, even a blank one" with scenarios {
-  with_server(() => {
-    _ = say("ann", "host")
-    wait(50m)
-    expect say("ann", "") == ""
-    wait(59m)
-    expect receive("ann") == ""
-    wait(1m)
-    expect_dropped_as_quiet("ann")
-  })
-}
-
-test "the hour doesn't start again for a byte of a line that never ends" with scenarios {
-  with_server(() => {
-    _ = say("ann", "host")
-    for _ in 0..6 {
-      wait(9m)
-      expect send("ann", "x") == ""
-    }
-
-    wait(6m)
-    expect_dropped_as_quiet("ann")
   })
 }
 

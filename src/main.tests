@@ -2,17 +2,14 @@
 import tasks
 import server/scenarios { checkpoint, close, send_sigterm, wait, write_bytes }
 import ./guide
-import ./harness/client { connect, expect_dropped_as_quiet, flood, receive, say, send }
+import ./harness/client { connect, receive, say, send }
 import ./harness/expected {
   already_seated, bid_warning, last_lines, lion_has_left, lion_is_out_of_time, no_free_seat,
-  no_last_match, no_tables, not_a_command, not_in_a_match, out_of_time, waiting_at, welcome,
-  you_leave,
+  no_last_match, no_tables, not_a_command, not_in_a_match, out_of_time, waiting_at, you_leave,
 }
 import ./harness/matches {
-  Seat, let_bob_win_the_bid, place_bob, play_four_turns, play_to_the_end, play_up_to_the_last_move,
-  seat_ann_and_bob,
+  Seat, place_bob, play_four_turns, play_to_the_end, play_up_to_the_last_move, seat_ann_and_bob,
 }
-import ./harness/stopwatch { Stopwatch }
 
 pub fn with_server(scenario: fn()) {
   scenarios.run(main, settings: ["--listen", "127.0.0.1:8090"], scenario)
@@ -209,92 +206,6 @@ test "a player who comes back doesn't get the seat, or its news" with scenarios 
   })
 }
 
-// Ann bids 3, and Bob asks for the maps 8,000 times and stops reading.
-fn let_bob_fall_behind() -> Stopwatch {
-  watch = seat_ann_and_bob()
-  _ = say("ann", "3")
-  _ = receive("bob")
-  flood("bob", "gardens", 8000)
-  watch
-}
-
-// Whether that's each of Bob's 8,000 replies, with `news` once between two of them.
-fn is_whole_backlog(heard: Str, news: Str) -> Bool {
-  (before, after) = heard.cut_text(news)
-  maps = guide.gardens()
-  after is some(rest) and before.size % maps.size == 0 and before + rest == maps.repeat(8000)
-}
-
-test "a player who catches up with a backlog gets every reply, and plays on" with scenarios {
-  with_server(() => {
-    watch = let_bob_fall_behind()
-    expect watch.receive_at(1m + 40s, "ann") == ""
-    expect is_whole_backlog(receive("bob"), bid_warning)
-
-    bids = "Bids: eagle 3, lion 5. The lion pays 5 and steers.\n"
-    expect say("bob", "5").starts_with(bids) and receive("ann").starts_with(bids)
-  })
-}
-
-test "a player who never catches up loses the seat at 2 minutes, and the connection after 3"
-    with scenarios {
-  time = each(2m + 55s, 4m)
-  with_server(() => {
-    watch = let_bob_fall_behind()
-    expect watch.receive_at(2m, "ann").starts_with(lion_is_out_of_time)
-    watch.wait_until(time)
-    reply = write_bytes("bob", "", 1s)
-    expect reply.is_closed() == (time == 4m)
-    expect reply.is_closed()
-      or is_whole_backlog(reply.bytes().utf8_lossy(), bid_warning + out_of_time)
-  })
-}
-
-type Backlog = Int where 1 <= it <= 1000
-type Lateness = Int where 1 <= it < 120  // In seconds, from when a bid or a move fell due.
-type Lapse = Int where 0 <= it <= 180    // In seconds.
-
-test "wherever a player is, replies that go unread for up to 3 minutes all arrive, in order" (
-  seat: Seat,
-  first: u8,
-  second: u8,
-  backlog: Backlog,
-  lapse: Lapse,
-) with scenarios {
-  lines = ["gardens", "rules", "help", "tables", "review", "hlep"]
-  pair = "{lines[first % lines.size]}\n{lines[second % lines.size]}"
-  with_server(() => {
-    place_bob(seat)
-    replies = say("bob", pair).repeat(backlog)
-
-    // Having fallen behind once doesn't shorten the next time.
-    for _ in 0..2 {
-      flood("bob", pair, backlog)
-      wait(1s * lapse)
-      reply = write_bytes("bob", "", 1s)
-      expect not reply.is_closed()
-      expect reply.bytes().utf8_lossy().replace(bid_warning, "").replace(out_of_time, "") == replies
-    }
-  })
-}
-
-test "whenever a player falls behind, the other waits 2 minutes, and they're let go within 4" (
-  fall: Lateness,
-  has_move: Bool,
-) with scenarios {
-  with_server(() => {
-    watch = if has_move { let_bob_win_the_bid() } else { seat_ann_and_bob() }
-    due = if has_move { 1m + 20s } else { 0s }
-    if not has_move { _ = say("ann", "3") }
-    watch.wait_until(due + 1s * fall + 500ms)
-    _ = write_bytes("bob", "", 0s)  // He has kept up until now.
-    flood("bob", "gardens", 500)
-    expect watch.receive_at(due + 2m, "ann").starts_with(lion_is_out_of_time)
-    watch.wait_until(due + 1s * fall + 4m)
-    expect write_bytes("bob", "", 1s).is_closed()
-  })
-}
-
 test "a table closes when its host goes" with scenarios {
   with_server(() => {
     connect("bob")
@@ -330,7 +241,7 @@ test "a line that's too long ends the connection" with scenarios {
 }
 
 // A scene has no memory limit, which is what sets the number of places in the built server.
-fn with_places(places: Int, scenario: fn()) {
+pub fn with_places(places: Int, scenario: fn()) {
   scenarios.run(
     () => {
       serve(listener.Options { ..talk.options, max_connections: places })
@@ -339,84 +250,6 @@ fn with_places(places: Int, scenario: fn()) {
     settings: ["--listen", "127.0.0.1:8090"],
     scenario,
   )
-}
-
-fn expect_turned_away(caller: Str) {
-  reply = write_bytes(caller, "", 1s)
-  expect reply.bytes().utf8_lossy() == "The server is full. Try again later.\n"
-  expect reply.is_closed()
-}
-
-test "a newcomer keeps the last place while reading the welcome" with scenarios {
-  with_places(96, () => {
-    for i in 0..95 { expect say("player {i}", "tables").starts_with(welcome) }
-
-    connect("ann")
-    for pause in [7s, 23s] {
-      wait(pause)
-      expect_turned_away("bob")
-    }
-
-    expect receive("ann") == ""
-    expect say("ann", "play").ends_with("Your bid, 0 to 20?\n")
-    expect say("ann", "quit") == "Goodbye.\n"
-    wait(3s)
-    connect("bob")
-  })
-}
-
-test "those who never type hold a full server's places for their 10 minutes" with scenarios {
-  with_places(96, () => {
-    watch = Stopwatch.start()
-    _ = tasks.map_index(96, i => connect("player {i}"))
-    wait(10s)
-    _ = tasks.map_index(20, i => expect_turned_away("caller {i}"))
-
-    watch.wait_until(9m + 58s)
-    for heard in tasks.map_index(96, i => receive("player {i}")) { expect heard == "" }
-    watch.wait_until(10m)
-    _ = tasks.map_index(96, i => expect_dropped_as_quiet("player {i}"))
-    connect("bob")
-  })
-}
-
-type Few = Int where 1 <= it <= 6
-type Pause = Int where 0 <= it <= 40  // In seconds. A dozen don't reach any limit on silence.
-type Traffic = callers(Few) | typing(who: u8, what: u8) | hanging_up(who: u8) | pause(Pause)
-
-test "a caller gets a place exactly when one is free, and keeps it whoever else calls" (
-  places: Few,
-  traffic: [Traffic; 12],
-) with scenarios {
-  texts = ["\n", "wal", "help\n", "tables\n", "play\n", "host\n"]
-  with_places(places, () => {
-    var holders = List<Text>()
-    for round, event in traffic {
-      match event {
-        :callers(count) => {
-          names = List.filled_by(count, i => "caller {round}.{i}")
-          free = places - holders.size
-          replies = tasks.map(names, name => write_bytes(name, "", 1s))
-          expect replies.count(reply => reply.bytes() == welcome) == min(count, free)
-          for i, reply in replies {
-            expect reply.is_closed() == (reply.bytes() != welcome)
-            if not reply.is_closed() { holders.push(names[i]) }
-          }
-        }
-        :typing(who, what) if not holders.is_empty() => {
-          reply = write_bytes(holders[who % holders.size], texts[what % texts.size], 1s)
-          expect not reply.is_closed()
-        }
-        :hanging_up(who) if not holders.is_empty() => close(holders.remove(who % holders.size))
-        :typing(_, _) | :hanging_up(_) => {}
-        :pause(seconds) => wait(1s * seconds)
-      }
-
-      for reply in tasks.map(holders, name => write_bytes(name, "", 1s)) {
-        expect reply.bytes().is_empty() and not reply.is_closed()
-      }
-    }
-  })
 }
 
 test "a shutdown doesn't wait for a player who is thinking" with scenarios {

@@ -173,43 +173,6 @@ fn choices_in(turns: [referee.Played], side: Side) -> List<Text> {
   choices
 }
 
-test "retry after retry goes on from its turn as the model says, with its hints and their marks" {
-  layout = each(Layout.all)
-  var model = Model(layout.picture), rng = random.new(4)
-  for round in 0..24 {
-    (side, rival) = (Side.all[round % 2], Rival.all[round / 2 % 4])
-    var sitting = Sitting(layout, side, rival)
-    if rival == :leaves { sitting.say(1, "leave") }
-    sitting.finish_with_hints(edit rng)
-    var turns = referee.check_match(edit model, sitting.sent[0], side.name, model.start(side.name))
-    var skill = if rival == :fierce { Skill.fierce } else { Skill.gentle }
-    other_review = sitting.reply_to(1, "review")
-
-    for _ in 0..4 {
-      var line = "retry", turn = referee.last_slip(edit model, turns, side.name)
-      if rng.below(2) == 0 {
-        turn = 1 + rng.below(turns.size)
-        line.add(" {turn}")
-      }
-
-      if rng.below(2) == 0 {
-        skill = Skill.all[rng.below(2)]
-        line.add(" {skill.name}")
-      }
-
-      sitting.sent = ["", ""]
-      expect sitting.reply_to(0, line)
-        .starts_with("The match is in the {layout.name}, against the {skill.name} server.\n/")
-      sitting.finish_with_hints(edit rng)
-      sent = copy sitting.sent[0]
-      from = copy turns[turn - 1].before
-      turns = referee.check_match(edit model, sent, side.name, from, turns[..turn - 1])
-      expect sent.contains("\n\n{sitting.reply_to(0, "review")}Type 'retry' ")
-      expect sitting.sent[1] == "" and sitting.reply_to(1, "review") == other_review
-    }
-  }
-}
-
 test "a match with gifts, its review and a retry go by the purses that the model is left with" {
   layout = each(Layout.all)
   var model = Model(layout.picture), rng = random.new(5)

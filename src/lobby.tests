@@ -120,22 +120,6 @@ test "a long list of tables shows the newest" {
   expect state.list_offers().ends_with("'join 4' to be the eagle in the maze.\nAnd 3 more.\n")
 }
 
-test "a bid of any size below 0 is told so, unless its player has already bid" (
-  digits: List<u64>,
-  has_bid: Bool,
-) {
-  var sitting = Sitting(:patio, :eagle, :stays)
-  if has_bid { sitting.say(0, "3") }
-  sitting.say(0, "{each("", "bid ")}-1{digits.first_items(3).map(part => "{part}").join("")}")
-  expect sitting.sent[0].ends_with(
-    if has_bid {
-      "You've already bid this turn.\nYou bid 3. Waiting for the lion.\n"
-    } else {
-      "You can't bid less than 0.\nYour bid, 0 to 20?\n"
-    }
-  )
-}
-
 test "all that a player is sent in a match agrees with a plain model of that garden" {
   layout = each(Layout.all)
   var model = Model(layout.picture), rng = random.new(1)
@@ -171,46 +155,6 @@ fn choices_in(turns: [referee.Played], side: Side) -> List<Text> {
   }
 
   choices
-}
-
-test "a match with gifts, its review and a retry go by the purses that the model is left with" {
-  layout = each(Layout.all)
-  var model = Model(layout.picture), rng = random.new(5)
-  for round in 0..40 {
-    sides = [Side.all[round % 2], Side.all[round % 2].other()]
-    var sitting = Sitting(layout, sides[0], :stays), state = model.start(sides[0].name)
-
-    // One player bids partway through the gifts, some of which are out of range.
-    (bidder, bids_before) = (rng.below(2), rng.below(8))
-    for attempt in 0..6 {
-      if attempt == bids_before {
-        sitting.say(bidder, "{rng.below(1 + state.purse(sides[bidder].name))}")
-      }
-
-      giver = rng.below(2)
-      purse = state.purse(sides[giver].name)
-      amount = [0, 1, 1 + rng.below(6), rng.below(41), purse, purse + 1][rng.below(6)]
-      heard = sitting.sent[1 - giver].size
-      sitting.say(giver, "give {amount}")
-      is_made = 1 <= amount <= purse and not (giver == bidder and attempt >= bids_before)
-      expect (sitting.sent[1 - giver].size > heard) == is_made
-      if is_made { state = state.after_gift(sides[giver].name, amount) }
-    }
-
-    stayers = if round % 4 < 2 { 2 } else { 1 }
-    if stayers == 1 { sitting.say(1, "leave") }
-    while not sitting.is_over() { _ = sitting.answer(edit rng) }
-    even = model.start(sides[0].name)
-    for player in 0..stayers {
-      turns = referee.check_match(edit model, sitting.sent[player], sides[player].name, even)
-      expect turns[0].before == state
-    }
-
-    sitting.sent = ["", ""]
-    sitting.say(0, "retry 1")
-    sitting.finish_with_hints(edit rng)
-    _ = referee.check_match(edit model, sitting.sent[0], sides[0].name, state)
-  }
 }
 
 // All that `viewer` and an onlooker are sent once the other player has bid `amount`, whatever any

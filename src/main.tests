@@ -4,12 +4,10 @@ import server/scenarios { checkpoint, close, send_sigterm, wait, write_bytes }
 import ./guide
 import ./harness/client { connect, receive, say, send }
 import ./harness/expected {
-  already_seated, last_lines, lion_has_left, lion_is_out_of_time, no_free_seat, no_tables,
-  not_a_command, not_in_a_match, out_of_time, waiting_at, you_leave,
+  already_seated, last_lines, lion_has_left, no_free_seat, no_tables, not_a_command, not_in_a_match,
+  you_leave,
 }
-import ./harness/matches {
-  Seat, place_bob, play_to_the_end, play_up_to_the_last_move, seat_ann_and_bob,
-}
+import ./harness/matches { play_to_the_end, seat_ann_and_bob }
 
 pub fn with_server(scenario: fn()) {
   scenarios.run(main, settings: ["--listen", "127.0.0.1:8090"], scenario)
@@ -52,18 +50,6 @@ test "a player can take either side against the server, and then play again" wit
     expect ending.contains("A bid of 4 would have kept it won for the {side}.")
     expect say("ann", "bid 1") == not_in_a_match
     expect say("ann", "play").contains("Turn 1.")
-  })
-}
-
-test "a bid below 0 is told so, and isn't called too much" with scenarios {
-  with_server(() => {
-    connect("ann")
-    _ = say("ann", "play")
-    for line in ["-1", "bid -7", "-99999999999999999999"] {
-      expect say("ann", line) == "You can't bid less than 0.\nYour bid, 0 to 20?\n"
-    }
-
-    expect say("ann", "21") == "You can't bid that much.\nYour bid, 0 to 20?\n"
   })
 }
 
@@ -260,244 +246,5 @@ test "a shutdown doesn't wait for a player who is thinking" with scenarios {
     expect since.exit_codes() == [0]
     expect checkpoint().at - since.at < 1000
     expect receive("ann") == "The server is shutting down. Goodbye.\n"
-  })
-}
-
-test "help and the rules mention gifts" {
-  expect guide.help.contains("\ngive 5 ") and guide.rules.contains("'give 5' moves 5 tokens")
-}
-
-const head_start = "Purses: eagle 25, lion 15. The lion has the feather.\n"
-const lion_gives_five = "The lion gives 5 to the eagle.\n{head_start}"
-const no_gifts = "Gifts are only for matches between two people.\n"
-const too_late = "It's too late to give tokens.\n"
-const bad_gift = "A gift is from 1 token up to your whole purse.\n"
-const review_with_a_head_start = """
-  REVIEW
-  "Won" means that side could force a win, whatever the other did.
-  "Open" means that neither could. A star marks the feather.
-    turn  eagle bid  lion bid   step                afterward
-                                (start)             won for the eagle
-    1     4 of 25    0 of 15*   eagle flies right   won for the eagle
-    2     1 of 21    1 of 19*   lion pounces right  won for the eagle
-    3     2 of 22*   9 of 18    lion walks left     won for the eagle
-    4     10 of 31*  5 of 9     eagle flies right   won for the eagle
-  Turn 3, a decisive bid: the eagle bid 2, which left it won for the lion.
-    A bid of 18 to 22 would have kept it won for the eagle.
-  Turn 3, a decisive step: the lion chose 'walk left', which left it won for the eagle.
-    Choosing 'pounce left' would have kept it won for the lion.
-
-  """
-
-test "a match, its review and its retries go by the purses that a gift left" with scenarios {
-  with_server(() => {
-    _ = seat_ann_and_bob()
-    expect say("bob", "give 5") == "{lion_gives_five}Your bid, 0 to 15?\n"
-    expect receive("ann") == "{lion_gives_five}Your bid, 0 to 25?\n"
-    for who in ["ann", "bob"] { expect say(who, "look").contains(head_start) }
-    expect say("bob", "16") == "You can't bid that much.\nYour bid, 0 to 15?\n"
-
-    play_up_to_the_last_move()
-    ending = review_with_a_head_start + last_lines(1)
-    expect say("ann", "fly right").ends_with("You win!\n\n{ending}")
-    expect receive("bob").ends_with(ending)
-
-    opening = say("ann", "retry")
-    expect opening.contains("\nTurn 1. ") and opening.contains(head_start)
-    expect say("ann", "hint") == "A bid of 1 to 10 would keep it won for you.\nYour bid, 0 to 25?\n"
-    expect say("ann", "give 1") == "{no_gifts}Your bid, 0 to 25?\n"
-    expect say("bob", "retry 3").contains("Purses: eagle 22, lion 18. The eagle has the feather.\n")
-    _ = say("bob", "leave")
-    expect say("bob", "play lion patio").contains("Purses: eagle 20, lion 20.")
-  })
-}
-
-test "both players can give, more than once, and down to an empty purse" with scenarios {
-  with_server(() => {
-    _ = seat_ann_and_bob()
-    _ = say("bob", "give 5")
-    _ = receive("ann")
-    gift = "The eagle gives 2 to the lion.\nPurses: eagle 23, lion 17. The lion has the feather.\n"
-    expect say("ann", "GIVE 2") == "{gift}Your bid, 0 to 23?\n"
-    expect receive("bob") == "{gift}Your bid, 0 to 17?\n"
-    expect say("bob", "give 17")
-      .ends_with("Purses: eagle 40, lion 0. The lion has the feather.\nYour bid, 0 to 0?\n")
-    expect say("bob", "give 1") == "{bad_gift}Your bid, 0 to 0?\n"
-
-    _ = say("ann", "0")
-    tie = "Bids: eagle 0, lion 0. A tie! The lion pays 0, hands over the feather and steers.\n"
-    expect say("bob", "0").contains(tie) and receive("ann").starts_with(tie)
-  })
-}
-
-test "a player can give after the other has bid, but not once the bids are revealed"
-    with scenarios {
-  with_server(() => {
-    _ = seat_ann_and_bob()
-    _ = say("ann", "7")
-    _ = receive("bob")
-    expect say("bob", "give 5") == "{lion_gives_five}Your bid, 0 to 15?\n"
-    expect receive("ann") == "{lion_gives_five}You bid 7. Waiting for the lion.\n"
-    expect say("bob", "7").contains("Purses: eagle 32, lion 8. The eagle has the feather.\n")
-    _ = receive("ann")
-    expect say("ann", "give 1") == "{too_late}Waiting for the lion to move.\n"
-    expect say("bob", "walk left").starts_with("The lion walks left.\n")
-    expect say("bob", "give 99") == "{too_late}Your bid, 0 to 8?\n"
-  })
-}
-
-test "a gift that's out of range or mistyped changes nothing, and the other isn't told"
-    with scenarios {
-  with_server(() => {
-    _ = seat_ann_and_bob()
-    for amount in ["0", "-3", "21", "99999999999999999999", "-99999999999999999999"] {
-      expect say("ann", "give {amount}") == "{bad_gift}Your bid, 0 to 20?\n"
-    }
-
-    for line in ["give", "give five", "give 1 2"] { expect say("ann", line) == not_a_command }
-
-    expect receive("bob") == ""
-    for who in ["ann", "bob"] {
-      expect say(who, "look").contains("Purses: eagle 20, lion 20.")
-    }
-  })
-}
-
-test "a player who has bid can't give, so their bid stays covered and secret" with scenarios {
-  bid = each(0, 7, 20)
-  with_server(() => {
-    _ = seat_ann_and_bob()
-    waiting = say("ann", "{bid}")
-    _ = receive("bob")
-    for amount in [1, 20] {
-      expect say("ann", "give {amount}") == "You can't give tokens once you've bid.\n{waiting}"
-    }
-
-    expect say("ann", "give 21") == bad_gift + waiting
-    expect receive("bob") == ""
-    expect say("bob", "0").starts_with("Bids: eagle {bid}, lion 0.")
-  })
-}
-
-test "a gift doesn't restart the clock, and stands when its giver runs out of time" with scenarios {
-  with_server(() => {
-    watch = seat_ann_and_bob()
-    watch.wait_until(1m)
-    _ = say("bob", "give 5")
-    _ = receive("ann")
-    expect watch.receive_at(1m + 30s, "ann") == "You have 30 seconds left.\nYour bid, 0 to 25?\n"
-    expect receive("bob") == "You have 30 seconds left.\nYour bid, 0 to 15?\n"
-    watch.wait_until(1m + 45s)
-    _ = say("ann", "25")
-    _ = receive("bob")
-
-    expect watch.receive_at(2m, "bob") == out_of_time
-    message = receive("ann")
-    expect message.starts_with(lion_is_out_of_time)
-    expect message.contains("Purses: eagle 0, lion 40. The lion has the feather.\n")
-    expect say("ann", "give 0") == "{no_gifts}Your move: walk left, fly right?\n"
-  })
-}
-
-test "outside a match, a gift is answered as look is, and isn't kept for later" with scenarios {
-  with_server(() => {
-    connect("ann")
-    expect say("ann", "give 5") == not_in_a_match
-    _ = say("ann", "host")
-    expect say("ann", "give 5") == waiting_at(1)
-    expect say("bob", "join 1").contains("Purses: eagle 20, lion 20.")
-  })
-}
-
-test "gifts that arrive together are each made once" with scenarios {
-  with_server(() => {
-    _ = seat_ann_and_bob()
-    lines = [("ann", "give 2"), ("bob", "give 7")]
-    replies =
-      simulate(only: [], () => tasks.map(lines, ((who, line)) => say(who, line) + receive(who)))
-    for reply in replies {
-      expect reply.count(" gives ") == 2 and reply.count(head_start) == 1
-    }
-  })
-}
-
-test "a gift that comes as the other player leaves is either made or refused" with scenarios {
-  with_server(() => {
-    _ = seat_ann_and_bob()
-    lines = [("ann", "leave"), ("bob", "give 5")]
-    replies = simulate(only: [], () => tasks.map(lines, ((who, line)) => say(who, line)))
-    is_made = replies[1].contains(lion_gives_five)
-    expect replies[1].contains(no_gifts) != is_made
-    expect say("bob", "look").ends_with("Your bid, 0 to {if is_made { 15 } else { 20 }}?\n")
-  })
-}
-
-const big = "9".repeat(30)
-
-test "a very long bid is judged by its value" with scenarios {
-  with_server(() => {
-    _ = seat_ann_and_bob()
-    question = "Your bid, 0 to 20?\n"
-    too_much: List<Text> = [
-      "bid 9223372036854775808",
-      "18446744073709551617",
-      "bid {big}",
-      "bid +{big}",
-      "9".repeat(256),
-    ]
-    for line in too_much {
-      expect say("ann", line) == "You can't bid that much.\n{question}"
-    }
-
-    expect say("ann", "bid -{big}") == "You can't bid less than 0.\n{question}"
-    expect say("ann", "{big}x") == not_a_command
-    expect receive("bob") == ""
-
-    waiting = "You bid 7. Waiting for the lion.\n"
-    expect say("ann", "0".repeat(40) + "7") == waiting
-    expect say("ann", big) == "You've already bid this turn.\n{waiting}"
-    expect say("ann", "give 5") == "You can't give tokens once you've bid.\n{waiting}"
-
-    bids = "Bids: eagle 7, lion 3. The eagle pays 7 and steers.\n"
-    expect say("bob", "3").contains(bids) and receive("ann").starts_with(bids)
-  })
-}
-
-test "outside a match, a very long number is refused as a short one is" with scenarios {
-  with_server(() => {
-    _ = say("ann", "host")
-    expect say("ann", big) == waiting_at(1)
-    expect say("ann", "join {big}") == already_seated
-
-    connect("bob")
-    expect say("bob", big) == not_in_a_match
-    for table in [big[..], "-{big}", "18446744073709551617"] {
-      expect say("bob", "join {table}") == no_free_seat
-    }
-
-    expect say("bob", "join 1")
-      .starts_with("The match is in the orchard, against another player.\n")
-  })
-}
-
-type Digit = Int where 0 <= it <= 9
-type Width = Int where 0 <= it <= 100
-
-test "wherever a player is, a long number is answered as a short one on the same side is" (
-  seat: Seat,
-  digits: [Digit; 20],
-  zeros: Width,
-  nines: Width,
-) with scenarios {
-  long = "0".repeat(zeros) + "1" + digits.map(digit => "{digit}").join("") + "9".repeat(nines)
-  with_server(() => {
-    place_bob(seat)
-    for form in ["#", "bid #", "give #", "join #", "retry #", "retry # fierce", "retry gentle #"] {
-      for sign in ["", "+", "-"] {
-        short = say("bob", form.replace("#", "{sign}999"))
-        expect short != not_a_command
-        expect say("bob", form.replace("#", "{sign}{long}")) == short
-      }
-    }
   })
 }

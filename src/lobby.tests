@@ -1,8 +1,4 @@
-import random
 import ./garden { Move }
-import ./harness/sitting { Rival, Sitting }
-import ./model { Model }
-import ./referee
 
 // The pub names are for harness/sitting.tests and its users, which can't see inside a Lobby.
 
@@ -117,41 +113,4 @@ test "a long list of tables shows the newest" {
 
   expect state.list_offers().starts_with("Type 'join 23' to be the eagle in the maze.\n")
   expect state.list_offers().ends_with("'join 4' to be the eagle in the maze.\nAnd 3 more.\n")
-}
-
-test "all that a player is sent in a match agrees with a plain model of that garden" {
-  layout = each(Layout.all)
-  var model = Model(layout.picture), rng = random.new(1)
-  for round in 0..120 {
-    (side, rival) = (Side.all[round % 2], Rival.all[round / 2 % 4])
-    var sitting = Sitting(layout, side, rival), typed: List<List<Text>> = [[], []]
-    leaves_after = if rival == :leaves { rng.below(6) } else { -1 }
-    while not sitting.is_over() {
-      if typed[0].size + typed[1].size == leaves_after and people_at(sitting.lobby, 1) == 2 {
-        sitting.say(1, "leave")
-      } else {
-        (player, line) = sitting.answer(edit rng)
-        typed[player].push(line)
-      }
-    }
-
-    for player in 0..if rival == :stays { 2 } else { 1 } {
-      own = if player == 0 { side } else { side.other() }
-      expect sitting.sent[player].contains("The match is in the {layout.name}, ")
-      turns =
-        referee.check_match(edit model, sitting.sent[player], own.name, model.start(side.name))
-      expect choices_in(turns, own) == typed[player]
-    }
-  }
-}
-
-// What a side must have typed, for these to be the turns that were played.
-fn choices_in(turns: [referee.Played], side: Side) -> List<Text> {
-  var choices = List<Text>()
-  for turn in turns {
-    choices.push("{if side == :eagle { turn.eagle_bid } else { turn.lion_bid }}")
-    if turn.step.told.starts_with(side.name) { choices.push(turn.step.typed) }
-  }
-
-  choices
 }

@@ -68,6 +68,27 @@ test "two players play a match, and both get the review" with scenarios {
   })
 }
 
+test "a refused move or a second bid is only heard by its player, who is asked again"
+    with scenarios {
+  with_server(() => {
+    _ = seat_ann_and_bob()
+    _ = say("ann", "5")
+    _ = say("bob", "3")
+    _ = receive("ann")
+
+    question = "Your move: walk left, fly right?\n"
+    for move in ["pounce left", "walk right", "fly left"] {
+      expect say("ann", move) == "You can't make that move from here.\n{question}"
+    }
+
+    expect say("ann", "4") == "You've already bid this turn.\n{question}"
+    expect receive("bob") == ""
+    expect say("bob", "4") == "You've already bid this turn.\nWaiting for the eagle to move.\n"
+    expect receive("ann") == ""
+    expect say("ann", "fr").starts_with("The eagle flies right.\n")
+  })
+}
+
 test "bids that arrive together are settled once" with scenarios {
   with_server(() => {
     _ = seat_ann_and_bob()

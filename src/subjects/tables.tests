@@ -2,7 +2,9 @@
 import tasks
 import server/scenarios { close, wait }
 import ../harness/client { connect, receive, say }
-import ../harness/expected { already_seated, no_free_seat, no_tables, not_in_a_match }
+import ../harness/expected {
+  already_seated, no_free_seat, no_tables, not_in_a_match, waiting_at, you_leave,
+}
 import ../harness/matches { seat_ann_and_bob }
 import ../main { with_server }
 
@@ -30,6 +32,38 @@ test "a table closes when its host goes" with scenarios {
     wait(1s)
     expect say("bob", "tables") == no_tables
     expect say("bob", "join 1") == no_free_seat
+  })
+}
+
+test "a host can leave, and their next table has a new number" with scenarios {
+  with_server(() => {
+    connect("ann")
+    _ = say("ann", "host")
+    expect say("ann", "look") == waiting_at(1)
+    expect say("ann", "leave") == you_leave
+    expect say("ann", "leave") == not_in_a_match
+    expect say("ann", "host lion maze") == waiting_at(2)
+
+    connect("bob")
+    expect say("bob", "join 1") == no_free_seat
+    expect say("bob", "tables") == "Type 'join 2' to be the eagle in the maze.\n"
+  })
+}
+
+test "a player in a match can read the tables and the rules, and can't join another"
+    with scenarios {
+  with_server(() => {
+    for who in ["ann", "bob"] { connect(who) }
+    rules = say("ann", "rules")
+    expect rules.starts_with("You are half of a griffin.")
+    _ = say("ann", "play")
+    expect say("bob", "host") == waiting_at(2)
+
+    expect say("ann", "tables") == "Type 'join 2' to be the lion in the orchard.\n"
+    expect say("ann", "rules") == rules and not rules.ends_with("?\n")
+    expect say("ann", "join 2") == already_seated
+    expect receive("bob") == ""
+    expect say("ann", "look").ends_with("Your bid, 0 to 20?\n")
   })
 }
 

@@ -1,4 +1,5 @@
 import ./game { Game }
+import ./harness/positions { positions_short_of_food }
 import ./layouts { Layout }
 
 // Has the server play both seats, and returns the winner.
@@ -41,17 +42,13 @@ test "a fierce server without the feather still beats a gentle one most of the t
 
 test "the server has a bid and a move in every position" {
   solution = each(Layout.all).solution()
-  (side, feather) = (each(Side.all), each(Side.all))
-  for spot, place in solution.garden.spots {
-    if place.food is not none { continue }
-    for eagle in 0..=total_tokens {
-      purses = Purses { eagle, feather }
-      for skill in Skill.all {
-        expect choose_bid(solution, skill, side, Position { spot, purses }) <= purses.of(side)
-      }
-
-      move = choose_move(solution, spot, Sale { winner: side, purses })
-      expect solution.garden.moves(spot, side).has(move)
+  side = each(Side.all)
+  for position in positions_short_of_food(solution.garden) {
+    for skill in Skill.all {
+      expect choose_bid(solution, skill, side, position) <= position.purses.of(side)
     }
+
+    move = choose_move(solution, position.spot, Sale { winner: side, purses: position.purses })
+    expect solution.garden.moves(position.spot, side).has(move)
   }
 }

@@ -1,5 +1,6 @@
 import ./bidding { Purses, Side }
-import ./model { Model, State }
+import ./harness/positions { all_positions, model_state }
+import ./model { Model }
 import ./solver { Position }
 
 test "in every garden, whoever starts with the feather can force a win" {
@@ -27,29 +28,14 @@ test "every spot can be reached, and the summary gives the longest match" {
 
 test "the maze has positions that neither side can force" {
   solution = Layout.maze.solution()
-  var open_count = 0
-  for spot in 0..solution.garden.spots.size {
-    for eagle in 0..=bidding.total_tokens {
-      for feather in Side.all {
-        position = Position { spot, purses: Purses { eagle, feather } }
-        if solution.leader(position) is none { open_count += 1 }
-      }
-    }
-  }
-
-  expect open_count == 2
+  expect all_positions(solution.garden).count(position => solution.leader(position) is none) == 2
 }
 
 test "the solver agrees with a plain version in every position of every garden" {
   (layout, side) = (each(Layout.all), each(Side.all))
   var model = Model(layout.picture)
-  for spot, place in layout.garden().spots {
-    for purse in 0..=40 {
-      for feather in Side.all {
-        position = Position { spot, purses: Purses { eagle: purse, feather } }
-        state = State { row: place.row, column: place.column, eagle: purse, feather: feather.name }
-        expect layout.solution().is_won(side, position) == model.wins(side.name, state)
-      }
-    }
+  for position in all_positions(layout.garden()) {
+    state = model_state(layout.garden(), position)
+    expect layout.solution().is_won(side, position) == model.wins(side.name, state)
   }
 }

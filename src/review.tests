@@ -1,7 +1,7 @@
-import ./bidding { Purses }
 import ./garden { Garden }
+import ./harness/positions { all_positions, model_state }
 import ./layouts { Layout }
-import ./model { Model, State }
+import ./model { Model }
 import ./referee { Played }
 
 const left = Move { gait: :walk, way: :left }
@@ -63,53 +63,28 @@ test "a position that neither side can force is called open" {
   // From each of the open positions in the maze, the eagle bids all that it has.
   solution = Layout.maze.solution()
   var seen = 0
-  for spot in 0..solution.garden.spots.size {
-    for eagle in 0..=bidding.total_tokens {
-      for feather in Side.all {
-        before = Position { spot, purses: Purses { eagle, feather } }
-        if solution.leader(before) is not none { continue }
-        bids = Bids { eagle, lion: 0 }
-        sale = bidding.settle(before.purses, bids)
-        move = solution.garden.moves(spot, sale.winner)[0]
-        to = solution.garden.destination(spot, sale.winner, move) else panic("the move is legal")
-        text = write_turns(solution, [
-          Turn { before, bids, move, after: Position { spot: to, purses: sale.purses } },
-        ])
-        expect text.contains("(start)             open\n")
-        expect text.contains(
-          "Turn 1, a decisive bid: it was open, and the bids left it won for the lion.\n"
-        )
-        seen += 1
-      }
-    }
+  for before in all_positions(solution.garden) {
+    if solution.leader(before) is not none { continue }
+    bids = Bids { eagle: before.purses.eagle, lion: 0 }
+    sale = bidding.settle(before.purses, bids)
+    move = solution.garden.moves(before.spot, sale.winner)[0]
+    spot = solution.garden.destination(before.spot, sale.winner, move) else panic("it's legal")
+    text = write_turns(solution, [
+      Turn { before, bids, move, after: Position { spot, purses: sale.purses } },
+    ])
+    expect text.contains("(start)             open\n")
+    expect text.contains(
+      "Turn 1, a decisive bid: it was open, and the bids left it won for the lion.\n"
+    )
+    seen += 1
   }
 
   expect seen > 0
 }
 
-fn all_positions(garden: Garden) -> List<Position> {
-  var positions = List<Position>()
-  for spot in 0..garden.spots.size {
-    for eagle in 0..=bidding.total_tokens {
-      for feather in Side.all {
-        positions.push(Position { spot, purses: Purses { eagle, feather } })
-      }
-    }
-  }
-
-  positions
-}
-
 // Checks the review of each move that could follow these bids, and returns those reviews.
 fn check_each_move(edit model: Model, solution: Solution, before: Position, bids: Bids) -> Text {
-  place = solution.garden.spots[before.spot]
-  state = State {
-    row: place.row,
-    column: place.column,
-    eagle: before.purses.eagle,
-    feather: before.purses.feather.name,
-  }
-
+  state = model_state(solution.garden, before)
   (mover, paid) = state.auction(bids.eagle, bids.lion)
   sale = bidding.settle(before.purses, bids)
   var reviews = ""

@@ -1,5 +1,9 @@
-// What the scripts share.
+// Reads the server's replies for a script, and answers its questions.
 import net
+
+pub const end_of_welcome = "commands.\n"
+pub const server_is_full = "The server is full. Try again later.\n"
+pub const first_question = "Your bid, 0 to 20?\n"
 
 // Reads until what has arrived ends with one of `endings`, and returns all of it.
 pub fn read_until(client: net.Conn, endings: [Str]) -> Text {
@@ -24,7 +28,7 @@ fn answer(message: Str) -> Text {
 
 // Plays all of the matches at once, an answer at a time.
 pub fn play_all(clients: [net.Conn]) {
-  var messages: List<Text> = List.filled(clients.size, "Your bid, 0 to 20?\n")
+  var messages: List<Text> = List.filled(clients.size, first_question)
   while not messages.all(message => message.contains("REVIEW")) {
     playing = List.filled_by(clients.size, i => i).filter(i => not messages[i].contains("REVIEW"))
     for i in playing { clients[i].add(answer(messages[i]).bytes) }

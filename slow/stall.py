@@ -4,48 +4,27 @@
 #
 #     stet build && PROGRAM=tmp/main PORT=9000 slow/stall.py
 import contextlib
-import os
 import resource
 import selectors
-import socket
-import subprocess
 import threading
 import time
 
-PORT = int(os.environ["PORT"])
+from harness import OUT_OF_TIME, TAKEOVER, WARNING
+from harness import connect, let_host_bid, running_server, start_match
+
 TABLE_COUNT = 5000
 FLOODER_COUNT = 3000
 SLACK_SECONDS = 1
 
 # What each staller has to be sent, and how many seconds after they joined.
-EXPECTED = [
-    (b"You have 30 seconds left.\nYour bid, 0 to 20?\n", 90),
-    (b"You ran out of time, and leave the table.\n", 120),
-]
-
-
-def connect():
-    return socket.create_connection(("127.0.0.1", PORT), timeout=10)
-
-
-def say(client, line, ending):
-    client.sendall(f"{line}\n".encode())
-    seen = b""
-    while not seen.endswith(ending.encode()):
-        more = client.recv(65536)
-        assert more, f"the server hung up after: {seen}"
-        seen += more
+EXPECTED = [(WARNING, 90), (OUT_OF_TIME, 120)]
 
 
 # The host bids, and the guest never does.
-def stalled_table(table):
-    host, guest = connect(), connect()
-    say(host, "host eagle maze", f"'join {table}'.\n")
-    joined = time.monotonic()
-    say(guest, f"join {table}", "?\n")
-    say(host, "5", "Waiting for the lion.\n")
-    say(guest, "", "The eagle has bid.\nYour bid, 0 to 20?\n")
-    return host, guest, joined
+def stalled_table(number):
+    table = start_match(number, "maze")
+    let_host_bid(table, 5)
+    return table
 
 
 # Blank lines get no reply, so these keep the server busy without reading anything.
@@ -80,17 +59,14 @@ def watch(tables):
 
 _, most_files = resource.getrlimit(resource.RLIMIT_NOFILE)
 resource.setrlimit(resource.RLIMIT_NOFILE, (most_files, most_files))
-command = [os.environ["PROGRAM"], "--listen", f"127.0.0.1:{PORT}"]
-with subprocess.Popen(command, stdout=subprocess.PIPE) as server:
+with running_server():
+    tables = [stalled_table(number) for number in range(1, TABLE_COUNT + 1)]
+    flooders = [connect() for _ in range(FLOODER_COUNT)]
     stop = threading.Event()
+    threading.Thread(target=flood, args=[flooders, stop]).start()
     try:
-        assert server.stdout.readline(), "the server didn't start"
-        tables = [stalled_table(table) for table in range(1, TABLE_COUNT + 1)]
-        flooders = [connect() for _ in range(FLOODER_COUNT)]
-        threading.Thread(target=flood, args=[flooders, stop]).start()
         print(f"the latest message was {watch(tables):.3f} s late")
-        for host, _, _ in tables:
-            assert host.recv(4096).startswith(b"The lion ran out of time, and the gentle server")
+        for table in tables:
+            assert table.host.recv(4096).startswith(TAKEOVER)
     finally:
         stop.set()
-        server.kill()

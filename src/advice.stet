@@ -26,7 +26,7 @@ pub fn on_move(solution: Solution, spot: Size, sale: Sale) -> Advice {
   moves = solution.winning_moves(spot, sale)
   if not moves.is_empty() { return :moves(moves) }
   for purse in 0..total_tokens + 1 {
-    purses = Purses.giving(sale.winner, purse, sale.purses.feather)
+    purses = Purses.holding(sale.winner, purse, sale.purses.feather)
     if not solution.winning_moves(spot, Sale { ..sale, purses }).is_empty() {
       return :not_won(purse)
     }
@@ -50,7 +50,7 @@ pub spec fn Advice.is_right_on_bid(self, garden: Garden, side: Side, position: P
     :bids(bids) => can_force(garden, side, position)
       and every bid: Tokens { bids.has(bid) == bid_forces(garden, side, position, bid) }
     :not_won(needed) => not can_force(garden, side, position) and every purse in 0..=needed {
-      purses = Purses.giving(side, purse, position.purses.feather)
+      purses = Purses.holding(side, purse, position.purses.feather)
       can_force(garden, side, Position { ..position, purses }) == (purse == needed)
     }
     :moves(_) => false
@@ -66,7 +66,7 @@ pub spec fn Advice.is_right_on_move(self, garden: Garden, spot: Size, sale: Sale
           and can_force(garden, side, Position { spot: to, purses: sale.purses }))
     }
     :not_won(needed) => not sale_forces(garden, side, spot, sale) and every purse in 0..=needed {
-      purses = Purses.giving(side, purse, sale.purses.feather)
+      purses = Purses.holding(side, purse, sale.purses.feather)
       sale_forces(garden, side, spot, Sale { ..sale, purses }) == (purse == needed)
     }
     :bids(_) => false

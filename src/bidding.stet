@@ -23,8 +23,8 @@ pub data Purses { eagle: Tokens, feather: Side }
 
 pub fn Purses.even(feather: Side) -> Purses { Purses { eagle: total_tokens / 2, feather } }
 
-// The purses when `side` has `tokens`.
-pub fn Purses.giving(side: Side, tokens: Tokens, feather: Side) -> Purses {
+// The purses when `side` holds `tokens`, and the other side has the rest.
+pub fn Purses.holding(side: Side, tokens: Tokens, feather: Side) -> Purses {
   claim result.of(side) == tokens and result.feather == feather
 
   Purses { eagle: if side == :eagle { tokens } else { total_tokens - tokens }, feather }

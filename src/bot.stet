@@ -34,7 +34,7 @@ fn hopeful_bid(solution: Solution, side: Side, position: Position) -> Int {
   needed = solution.purse_needed(side, position.spot, feather) else return 0
   if needed == 0 { return 0 }
 
-  richer = Position { spot: position.spot, purses: Purses.giving(side, needed, feather) }
+  richer = Position { spot: position.spot, purses: Purses.holding(side, needed, feather) }
   bid = solution.winning_bids(side, richer).first() else panic("a won position has a winning bid")
   bid * position.purses.of(side) / needed
 }

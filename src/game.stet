@@ -169,7 +169,8 @@ pub fn Game.give(edit self, side: Side, amount: Int) fails Refusal {
   // A sealed bid has to stay covered. Allowing just the gifts that leave it so would tell the other
   // side how high it can be, so the amount of the bid has no say.
   if own is not none { fail Refusal.giver_has_bid }
-  @position.purses = Purses.giving(side, purses.of(side) - amount, purses.feather)
+  kept = purses.of(side) - amount
+  @position.purses = Purses.holding(side, kept, purses.feather)
 }
 
 pub fn Game.bid(edit self, side: Side, amount: Int) fails Refusal {

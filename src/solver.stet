@@ -101,7 +101,7 @@ fn wins_at(garden: Garden, later: Set<Win>, spot: Size) -> List<Win> {
     result.has(win) == (win.position.spot == spot and can_force(garden, win.side, win.position))
   }
 
-  candidates(spot).filter(win => is_won(garden, later, win.side, win.position))
+  candidates(spot).filter(win => search_for_win(garden, later, win.side, win.position))
 }
 
 fn candidates(spot: Size) -> List<Win> {
@@ -119,7 +119,8 @@ fn candidates(spot: Size) -> List<Win> {
   all
 }
 
-fn is_won(garden: Garden, later: Set<Win>, side: Side, position: Position) -> Bool {
+// Tries each bid. Once the garden is solved, Solution.is_won just looks the answer up.
+fn search_for_win(garden: Garden, later: Set<Win>, side: Side, position: Position) -> Bool {
   require position.spot < garden.spots.size
   proved require is_solved_from(garden, later, position.spot + 1)
   claim result == can_force(garden, side, position)
@@ -227,12 +228,12 @@ pub fn Solution.winning_bids(self, side: Side, position: Position) -> List<Token
 // The smallest purse that forces a win from a spot, or none if no purse does.
 pub fn Solution.purse_needed(self, side: Side, spot: Size, feather: Side) -> Tokens? {
   claim every purse in 0..=(result else total_tokens) {
-    can_force(@garden, side, Position { spot, purses: Purses.giving(side, purse, feather) })
+    can_force(@garden, side, Position { spot, purses: Purses.holding(side, purse, feather) })
       == (result == purse)
   }
 
   for purse in 0..total_tokens + 1 {
-    if @is_won(side, Position { spot, purses: Purses.giving(side, purse, feather) }) {
+    if @is_won(side, Position { spot, purses: Purses.holding(side, purse, feather) }) {
       return purse
     }
   }

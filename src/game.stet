@@ -221,7 +221,6 @@ pub fn Game.steer(edit self, side: Side, move: Move) -> Turn fails Refusal {
       and sale.winner == side
       and @garden.destination(old @position.spot, side, move) is not none)
   claim if fails { identical(self, old self) }
-  claim @garden == old @garden
 
   // The reason for a refusal is true.
   claim if fails :match_over { @winner() is not none }

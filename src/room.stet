@@ -437,11 +437,6 @@ spec fn Room.awaits(self, side: Side) -> Bool {
       and sale.winner == side)
 }
 
-// A person has that seat, and is yet to bid in this turn.
-fn Room.awaits_bid_of(self, side: Side) -> Bool {
-  @occupant(side) is :person(_) and @game.stage(side) is :bidding(none, _)
-}
-
 // A person has the other seat, and this side is yet to make its first bid, and has that many
 // tokens.
 spec fn Room.allows_gift(self, side: Side, amount: Int) -> Bool {
@@ -449,20 +444,6 @@ spec fn Room.allows_gift(self, side: Side, amount: Int) -> Bool {
     and @game.turns.is_empty()
     and @game.stage(side) is :bidding(none, _)
     and 1 <= amount <= @game.position.purses.of(side)
-}
-
-// What `viewer` is told when the server's play takes the match from `was` to `now`: any bids that
-// came to light, and then any step, with the next board.
-fn recap(was: Game, now: Game, viewer: Side) -> Text {
-  is_revealed = was.stage(viewer) is :bidding(_, _)
-  if now.turns.get(was.turns.size) is some(turn) {
-    bids: Text = if is_revealed { narration.auction(turn.bids, turn.sale()) } else { "" }
-    bids + narration.step(turn) + narration.board(now, viewer)
-  } else if is_revealed and now.stage(viewer) is :steering(bids, sale) {
-    narration.auction(bids, sale)
-  } else {
-    ""
-  }
 }
 
 // Both sides' news has the review of this game, by the solution of the garden that it's in.
@@ -497,4 +478,26 @@ spec fn is_bots_move(seat: Occupant, game: Game, side: Side, move: Move) -> Bool
 spec fn plays_left(game: Game) -> Int {
   3 * (game.garden.spots.size - game.position.spot)
     + Side.all.count(side => game.stage(side) is :bidding(none, _))
+}
+
+// The last two can't be spec functions. the_server_hides_its_bid, in secrecy.stet, is a proof
+// that's written as ordinary code and calls them, and code can't call a spec function.
+
+// A person has that seat, and is yet to bid in this turn.
+fn Room.awaits_bid_of(self, side: Side) -> Bool {
+  @occupant(side) is :person(_) and @game.stage(side) is :bidding(none, _)
+}
+
+// What `viewer` is told when the server's play takes the match from `was` to `now`: any bids that
+// came to light, and then any step, with the next board.
+fn recap(was: Game, now: Game, viewer: Side) -> Text {
+  is_revealed = was.stage(viewer) is :bidding(_, _)
+  if now.turns.get(was.turns.size) is some(turn) {
+    bids: Text = if is_revealed { narration.auction(turn.bids, turn.sale()) } else { "" }
+    bids + narration.step(turn) + narration.board(now, viewer)
+  } else if is_revealed and now.stage(viewer) is :steering(bids, sale) {
+    narration.auction(bids, sale)
+  } else {
+    ""
+  }
 }

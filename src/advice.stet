@@ -1,8 +1,7 @@
-// What a hint says. It's worked out from a position and never a Game, so it can't depend on a
+// What a hint advises. It's worked out from a position and never a Game, so it can't depend on a
 // sealed bid.
 import ./bidding { Purses, Sale, Side, Tokens, total_tokens }
 import ./garden { Garden, Move }
-import ./review
 import ./solver { Position, Solution, bid_forces, can_force, sale_forces }
 
 // Every choice that keeps a forced win, or else the smallest purse that would force one.
@@ -33,14 +32,6 @@ pub fn on_move(solution: Solution, spot: Size, sale: Sale) -> Advice {
   }
 
   panic("short of food, some purse always forces a win")
-}
-
-pub fn Advice.words(self) -> Text {
-  match self {
-    :bids(bids) => "A bid of {review.ranges(bids)} would keep it won for you.\n"
-    :moves(moves) => "Choosing {review.alternatives(moves)} would keep it won for you.\n"
-    :not_won(purse) => "You can't force a win from here. It would take a purse of {purse}.\n"
-  }
 }
 
 // Only claims and proofs use the rest of this file.

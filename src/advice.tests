@@ -1,6 +1,7 @@
 import ./harness/positions { model_state, positions_short_of_food }
 import ./layouts { Layout }
 import ./model { Model }
+import ./narration
 import ./referee
 
 test "the hint on each bid and move, in every position, is as the model says" {
@@ -11,9 +12,9 @@ test "the hint on each bid and move, in every position, is as the model says" {
     state = model_state(solution.garden, position)
     for side in Side.all {
       sale = Sale { winner: side, purses: position.purses }
-      expect on_bid(solution, side, position).words()
+      expect narration.hint(on_bid(solution, side, position))
         == "{referee.bid_hint(edit model, side.name, state)}\n"
-      expect on_move(solution, position.spot, sale).words()
+      expect narration.hint(on_move(solution, position.spot, sale))
         == "{referee.move_hint(edit model, side.name, state)}\n"
     }
   }

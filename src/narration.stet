@@ -1,7 +1,9 @@
 // The words that a player reads during a match.
+import ./advice { Advice }
 import ./bidding { Bids, Purses, Sale, Side }
 import ./drawing
 import ./game { Game, Refusal, Turn }
+import ./phrases
 
 pub fn board(game: Game, viewer: Side) -> Text {
   purses = if game.stage(viewer) is :steering(_, sale) { sale.purses } else { game.position.purses }
@@ -32,6 +34,14 @@ pub fn prompt(game: Game, viewer: Side) -> Text {
 
 pub fn gift(giver: Side, amount: Int, purses: Purses) -> Text {
   "The {giver.name} gives {amount} to the {giver.other().name}.\n{purses_line(purses)}"
+}
+
+pub fn hint(advice: Advice) -> Text {
+  match advice {
+    :bids(bids) => "A bid of {phrases.ranges(bids)} would keep it won for you.\n"
+    :moves(moves) => "Choosing {phrases.alternatives(moves)} would keep it won for you.\n"
+    :not_won(purse) => "You can't force a win from here. It would take a purse of {purse}.\n"
+  }
 }
 
 pub fn auction(bids: Bids, sale: Sale) -> Text {

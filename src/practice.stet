@@ -63,7 +63,7 @@ pub fn Room.hint(edit self, side: Side) -> Text {
     identical(self, old self) and result == no_hints + narration.prompt(old @game, side)
   } else {
     (old self).advice_for(side) is some(given)
-      and result == given.words() + narration.prompt(old @game, side)
+      and result == narration.hint(given) + narration.prompt(old @game, side)
   }
 
   // No bid changes, and nor does the position or the clock.
@@ -73,7 +73,7 @@ pub fn Room.hint(edit self, side: Side) -> Text {
   prompt = narration.prompt(@game, side)
   given = @advice_for(side) else return no_hints + prompt
   @game.mark_hint()
-  given.words() + prompt
+  narration.hint(given) + prompt
 }
 
 // Returns none while a person has the other seat.

@@ -3,6 +3,7 @@ import ./bidding { Bids, Side, Tokens }
 import ./game { Game, Turn }
 import ./garden { Move }
 import ./solver { Position, Solution, bid_forces, can_force, sale_forces }
+import ./phrases
 
 // Who could force a win at each point of a turn, and the choices that would have kept it. The
 // review's words come only from these.
@@ -146,7 +147,7 @@ fn bid_remark(turn: Turn, verdict: Verdict) -> Text {
   after = standing(verdict.after_bids)
   leader = verdict.before_bids else return "it was open, and the bids left it {after}.\n"
   "the {leader.name} bid {turn.bids.of(leader)}, which left it {after}.\n"
-    + "  A bid of {ranges(verdict.winning_bids)} would have kept it {standing(leader)}.\n"
+    + "  A bid of {phrases.ranges(verdict.winning_bids)} would have kept it {standing(leader)}.\n"
 }
 
 fn move_remark(turn: Turn, verdict: Verdict) -> Text {
@@ -157,25 +158,6 @@ fn move_remark(turn: Turn, verdict: Verdict) -> Text {
     return slip + "  It had been {standing(verdict.after_bids)}.\n"
   }
 
-  better = alternatives(verdict.winning_moves)
+  better = phrases.alternatives(verdict.winning_moves)
   slip + "  Choosing {better} would have kept it {standing(mover)}.\n"
-}
-
-// Writes moves as in "'walk left' or 'fly right'".
-pub fn alternatives(moves: [Move]) -> Text { moves.map(move => "'{move.words()}'").join(" or ") }
-
-// Writes rising numbers as in "2 or 5 to 7".
-pub fn ranges(numbers: [Tokens]) -> Text {
-  var runs = List<(Int, Int)>()
-  for number in numbers {
-    if runs.last() is some((first, last)) and last + 1 == number {
-      runs[runs.size - 1] = (first, number)
-    } else {
-      runs.push((number, number))
-    }
-  }
-
-  runs
-    .map(((first, last)) => if first == last { "{first}" } else { "{first} to {last}" })
-    .join(" or ")
 }

@@ -127,6 +127,3 @@ test "each turn from an open position, or that could end in one, is reviewed as 
 
   expect reviews.contains("which left it open.") and reviews.contains("It had been open.")
 }
-
-expect ranges([4]) == "4"
-expect ranges([0, 2, 3, 4, 9, 10]) == "0 or 2 to 4 or 9 to 10"

@@ -6,7 +6,9 @@ import tasks
 import ./bidding { Side }
 import ./bot { Skill }
 import ./layouts { Layout }
-import ./room { Action, Departure, LastMatch, News, Room }
+import ./narration
+import ./room { Action, LastMatch, News, Room }
+import ./seating { Departure }
 
 pub shared port Shared = SharedState<Lobby>
 
@@ -268,7 +270,7 @@ pub fn Lobby.check_clock(edit self, edit tx: Tx, table: Int, now: MonotonicTime)
     invariant identical(self, Lobby { ..old self, players: @players })
     invariant every anyone: Int { place_in(@players, anyone) == place_in(old @players, anyone) }
 
-    @tell(edit tx, id, "You ran out of time, and leave the table.\n")
+    @tell(edit tx, id, narration.out_of_time)
   }
 
   match overdue {

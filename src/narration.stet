@@ -1,9 +1,27 @@
-// The words that a player reads during a match.
+// The words that a player reads during a match. The map is drawn by drawing.stet, the review is
+// written by review.stet, and the replies about tables are the lobby's.
 import ./advice { Advice }
 import ./bidding { Bids, Purses, Sale, Side }
 import ./drawing
 import ./game { Game, Refusal, Turn }
+import ./layouts { Layout }
 import ./phrases
+import ./seating { Departure, Occupant }
+
+// `time_limit` is none if the match has no clock.
+pub fn opening(layout: Layout, rival: Occupant, time_limit: Duration?) -> Text {
+  against = match rival {
+    :person(_) => "another player"
+    :server(skill) => "the {skill.name} server"
+  }
+
+  var text = "The match is in the {layout.name}, against {against}.\n"
+  if time_limit is some(time) {
+    text.add("You have {time / 1m} minutes for each bid and each move.\n")
+  }
+
+  text + drawing.legend
+}
 
 pub fn board(game: Game, viewer: Side) -> Text {
   purses = if game.stage(viewer) is :steering(_, sale) { sale.purses } else { game.position.purses }
@@ -44,6 +62,8 @@ pub fn hint(advice: Advice) -> Text {
   }
 }
 
+pub fn bid_made(bidder: Side) -> Text { "The {bidder.name} has bid.\n" }
+
 pub fn auction(bids: Bids, sale: Sale) -> Text {
   winner = sale.winner.name
   price = bids.of(sale.winner)
@@ -64,6 +84,24 @@ pub fn ending(game: Game, winner: Side, viewer: Side) -> Text {
   verdict = if winner == viewer { "You win!" } else { "You lose, but you share the stomach." }
   "\n{drawing.draw(game.garden, game.trail())}The griffin eats the {winner.food}. {verdict}\n\n"
 }
+
+pub fn retry_offer(turn: Int) -> Text { "Type 'retry' to go back to turn {turn}.\n" }
+
+pub fn warning(time_left: Duration) -> Text { "You have {time_left.seconds()} seconds left.\n" }
+
+pub const out_of_time = "You ran out of time, and leave the table.\n"
+
+pub fn takeover(leaver: Side, why: Departure) -> Text {
+  went = match why {
+    :left => "has left"
+    :out_of_time => "ran out of time"
+  }
+
+  "The {leaver.name} {went}, and the gentle server takes that seat.\n"
+}
+
+pub const no_gifts = "Gifts are only for matches between two people.\n"
+pub const no_hints = "There are no hints against another player.\n"
 
 pub table excuse(refusal: Refusal) -> Str {
   :match_over        => "The match is over."

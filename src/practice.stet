@@ -16,8 +16,7 @@ pub fn LastMatch.review(self) -> Text { review.write(@layout.solution(), @game) 
 pub fn LastMatch.turn_count(self) -> Size { @game.turns.size }
 
 fn Room.retry_offer(self, viewer: Side) -> Text {
-  turn = review.turn_to_retry(@layout.solution(), @game.turns, viewer)
-  "Type 'retry' to go back to turn {turn}.\n"
+  narration.retry_offer(review.turn_to_retry(@layout.solution(), @game.turns, viewer))
 }
 
 // Starts a match between the player `id` and the server, from the beginning of a turn. Returns none
@@ -55,12 +54,10 @@ pub fn LastMatch.retry(
   open_with(@layout, @game.back_at(turn), @side, :person(id), :server(skill), now)
 }
 
-const no_hints = "There are no hints against another player.\n"
-
 pub fn Room.hint(edit self, side: Side) -> Text {
   // While a person has the other seat, there's no advice and nothing changes.
   claim if @occupant(side.other()) is :person(_) {
-    identical(self, old self) and result == no_hints + narration.prompt(old @game, side)
+    identical(self, old self) and result == narration.no_hints + narration.prompt(old @game, side)
   } else {
     (old self).advice_for(side) is some(given)
       and result == narration.hint(given) + narration.prompt(old @game, side)
@@ -71,7 +68,7 @@ pub fn Room.hint(edit self, side: Side) -> Text {
   claim @game.position == old @game.position and @countdown == old @countdown
 
   prompt = narration.prompt(@game, side)
-  given = @advice_for(side) else return no_hints + prompt
+  given = @advice_for(side) else return narration.no_hints + prompt
   @game.mark_hint()
   narration.hint(given) + prompt
 }

@@ -4,22 +4,14 @@ part practice, secrecy, timing
 import ./advice { Advice }
 import ./bidding { Side, Tokens }
 import ./bot { Skill }
-import ./drawing
 import ./game { Game, is_gift }
 import ./garden { Move }
 import ./layouts { Layout }
 import ./narration
 import ./review
-
-pub type Occupant = person(id: Int) | server(Skill)
+import ./seating { Departure, Occupant }
 
 pub type Action = bid(Int) | steer(Move)
-
-// Why a person gave up their seat.
-pub table Departure | words: Str {
-  left              | "has left"
-  out_of_time       | "ran out of time"
-}
 
 // What each side has to be told.
 pub type News { eagle: Text = "", lion: Text = "" }
@@ -113,24 +105,20 @@ pub fn open_with(
   (eagle, lion) = if side == :eagle { (first, second) } else { (second, first) }
   countdown = Countdown { started: now }
   var room = Room { layout, game, eagle, lion, countdown }
-  var news = News {}
-  for viewer in Side.all {
-    rival = match room.occupant(viewer.other()) {
-      :person(_) => "another player"
-      :server(skill) => "the {skill.name} server"
-    }
-
-    news.to(viewer).add("The match is in the {layout.name}, against {rival}.\n")
-    if room.is_timed() {
-      news.to(viewer).add("You have {time_allowed / 1m} minutes for each bid and each move.\n")
-    }
-
-    news.to(viewer).add(drawing.legend)
-    news.to(viewer).add(narration.board(room.game, viewer))
-  }
-
+  var news = room.opening()
   room.carry_on(edit news)
   (room, news)
+}
+
+fn Room.opening(self) -> News {
+  time_limit: Duration? = if @is_timed() { time_allowed } else { none }
+  var news = News {}
+  for viewer in Side.all {
+    news.to(viewer).add(narration.opening(@layout, @occupant(viewer.other()), time_limit))
+    news.to(viewer).add(narration.board(@game, viewer))
+  }
+
+  news
 }
 
 pub fn Room.look(self, viewer: Side) -> Text {
@@ -188,8 +176,6 @@ pub fn Room.act(edit self, side: Side, action: Action, now: MonotonicTime) -> Ne
   news
 }
 
-const no_gifts = "Gifts are only for matches between two people.\n"
-
 pub fn Room.give(edit self, side: Side, amount: Int) -> News {
   // A gift that's allowed is made as it was named, and both sides are told. Any other changes
   // nothing, and the other side doesn't hear of it.
@@ -208,7 +194,7 @@ pub fn Room.give(edit self, side: Side, amount: Int) -> News {
 
   var news = News {}
   if @occupant(side.other()) is :server(_) {
-    news.to(side).add(no_gifts + narration.prompt(@game, side))
+    news.to(side).add(narration.no_gifts + narration.prompt(@game, side))
     return news
   }
 
@@ -232,7 +218,7 @@ pub fn Room.hand_to_server(edit self, side: Side, why: Departure) -> News {
 
   var news = News {}
   @occupant(side) = :server(:gentle)
-  news.to(side.other()).add("The {side.name} {why.words}, and the gentle server takes that seat.\n")
+  news.to(side.other()).add(narration.takeover(side, why))
   @carry_on(edit news)
   news
 }
@@ -314,7 +300,7 @@ fn Room.apply(edit self, side: Side, action: Action, edit news: News) {
 
 // The server bids the moment that it can, so its bids aren't announced.
 fn Room.bid_notice(self, side: Side) -> Text {
-  if @occupant(side) is :person(_) { "The {side.name} has bid.\n" } else { "" }
+  if @occupant(side) is :person(_) { narration.bid_made(side) } else { "" }
 }
 
 // Lets the server play until the match is over or it's a person's turn, and then prompts both

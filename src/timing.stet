@@ -49,7 +49,7 @@ pub fn Room.warn(edit self, now: MonotonicTime) -> News {
   @countdown.has_warned = true
   for side in Side.all {
     if @is_on_the_clock(side) {
-      news.to(side).add("You have {final_stretch.seconds()} seconds left.\n")
+      news.to(side).add(narration.warning(final_stretch))
       news.to(side).add(narration.prompt(@game, side))
     }
   }

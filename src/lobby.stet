@@ -183,7 +183,7 @@ pub fn Lobby.handle(edit self, edit tx: Tx, id: Int, request: Request, now: Mono
 
   // The clock counts from when the request was made.
   claim before Room.act(_, _, _, time) { time == now }
-  claim before room.open(_, _, _, _, time) { time == now }
+  claim before room.open_new_game(_, _, _, _, time) { time == now }
 
   // What the room answers goes to those that it's meant for, and to nobody else.
   claim every Room.look(_, _) returned view { is_told(id, view, old @players, @players) }
@@ -201,7 +201,11 @@ pub fn Lobby.handle(edit self, edit tx: Tx, id: Int, request: Request, now: Mono
   match (request, @players.at(id).place) {
     (:play(side, layout, skill), :standing) => {
       @last_table += 1
-      @start(edit tx, @last_table, room.open(layout, side, :person(id), :server(skill), now))
+      @start(
+        edit tx,
+        @last_table,
+        room.open_new_game(layout, side, :person(id), :server(skill), now),
+      )
     }
     (:host(side, layout), :standing) => @host(edit tx, Offer { host: id, side, layout })
     (:join(table), :standing) => @join(edit tx, id, table, now)
@@ -303,7 +307,8 @@ fn Lobby.join(edit self, edit tx: Tx, id: Int, table: Int, now: MonotonicTime) {
     id,
     "That table has no free seat. Type 'tables' for those that do.\n",
   )
-  opened = room.open(offer.layout, offer.side.other(), :person(id), :person(offer.host), now)
+  opened =
+    room.open_new_game(offer.layout, offer.side.other(), :person(id), :person(offer.host), now)
   @offers.remove(table)
   @start(edit tx, table, opened)
 }

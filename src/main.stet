@@ -22,15 +22,15 @@ claim never uses bot.choose_bid except [Room.carry_on]
 
 // A match can't be started over, which would take back its bids and turns. A retry is a new match,
 // made from one that's finished.
-claim never uses Game.new except [room.open]
+claim never uses Game.new except [room.open_new_game]
 claim never uses Game.back_at except [LastMatch.retry]
-claim never uses room.open_with except [room.open, LastMatch.retry]
+claim never uses room.open_existing_game except [room.open_new_game, LastMatch.retry]
 claim never uses LastMatch.retry except [Lobby.retry]
 claim never uses Room.as_last_match except [Lobby.publish]
 
 // A sealed bid can only be read through `stage`, and secrecy.stet covers these ways to it.
 claim never uses Game.stage except [
-  room.open_with,
+  room.open_existing_game,
   Room.look,
   Room.hint,
   Room.act,

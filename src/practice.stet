@@ -51,7 +51,7 @@ pub fn LastMatch.retry(
   if not (1 <= turn <= @turn_count()) { return none }
 
   skill = chosen_skill else if @rival is :server(same) { same } else { Skill.gentle }
-  open_with(@layout, @game.back_at(turn), @side, :person(id), :server(skill), now)
+  open_existing_game(@layout, @game.back_at(turn), @side, :person(id), :server(skill), now)
 }
 
 pub fn Room.hint(edit self, side: Side) -> Text {

@@ -62,8 +62,8 @@ pub fn Room.people(self) -> List<(Side, Int)> {
 
 pub fn Room.is_over(self) -> Bool { @game.winner() is not none }
 
-// Starts a match in which `first` plays `side`, and has the feather.
-pub fn open(
+// Starts a match from the top of the garden, in which `first` plays `side` and has the feather.
+pub fn open_new_game(
   layout: Layout,
   side: Side,
   first: Occupant,
@@ -76,11 +76,11 @@ pub fn open(
   claim result.0.countdown == Countdown { started: now }
   claim every Room.carry_on(_, news) returned _ { result.1 == news }
 
-  open_with(layout, Game(layout.garden(), side), side, first, second, now)
+  open_existing_game(layout, Game(layout.garden(), side), side, first, second, now)
 }
 
 // Starts a match from where `game` stands, with `first` playing `side`.
-pub fn open_with(
+pub fn open_existing_game(
   layout: Layout,
   take game: Game,
   side: Side,

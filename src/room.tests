@@ -3,7 +3,9 @@ import clock { FakeRandom }
 const walk_left = Move { gait: :walk, way: :left }
 const start = MonotonicTime.distant_past()
 
-fn two_people() -> Room { open(:patio, :eagle, :person(1), :person(2), start).0 }
+fn two_people() -> Room {
+  open_new_game(:patio, :eagle, :person(1), :person(2), start).0
+}
 
 test "each side is told what happened, and what the match is waiting for" {
   var room = two_people()
@@ -56,7 +58,7 @@ test "nothing that a player is told depends on the other's sealed bid" {
 
 test "the server plays either seat to the end, and the match is reviewed" {
   side = each(Side.all)
-  var (room, news) = open(each(Layout.all), side, :person(1), :server(:fierce), start)
+  var (room, news) = open_new_game(each(Layout.all), side, :person(1), :server(:fierce), start)
   while not room.is_over() {
     expect news.to(side).ends_with("?\n")
     action: Action = if room.game.stage(side) is :steering(_, _) {
@@ -74,7 +76,7 @@ test "the server plays either seat to the end, and the match is reviewed" {
 
 // The server's bid when it takes a seat after the other side has sealed `sealed`.
 fn bid_after_takeover(layout: Layout, stayer: Side, sealed: Int, seed: u64, why: Departure) -> Int {
-  var room = open(layout, stayer, :person(1), :person(2), start).0
+  var room = open_new_game(layout, stayer, :person(1), :person(2), start).0
   _ = room.act(stayer, :bid(sealed), start)
   with Random = FakeRandom { seed } { _ = room.hand_to_server(stayer.other(), why) }
 

@@ -104,13 +104,13 @@ pub const no_gifts = "Gifts are only for matches between two people.\n"
 pub const no_hints = "There are no hints against another player.\n"
 
 pub table excuse(refusal: Refusal) -> Str {
-  :match_over        => "The match is over."
-  :already_bid       => "You've already bid this turn."
-  :below_zero        => "You can't bid less than 0."
-  :cannot_afford     => "You can't bid that much."
-  :not_steering      => "You have to win the bid before you can move."
-  :no_such_move      => "You can't make that move from here."
-  :too_late_to_give  => "It's too late to give tokens."
-  :gift_out_of_range => "A gift is from 1 token up to your whole purse."
-  :giver_has_bid     => "You can't give tokens once you've bid."
+  :match_over        => "The match is over.\n"
+  :already_bid       => "You've already bid this turn.\n"
+  :below_zero        => "You can't bid less than 0.\n"
+  :cannot_afford     => "You can't bid that much.\n"
+  :not_steering      => "You have to win the bid before you can move.\n"
+  :no_such_move      => "You can't make that move from here.\n"
+  :too_late_to_give  => "It's too late to give tokens.\n"
+  :gift_out_of_range => "A gift is from 1 token up to your whole purse.\n"
+  :giver_has_bid     => "You can't give tokens once you've bid.\n"
 }

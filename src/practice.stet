@@ -67,10 +67,9 @@ pub fn Room.hint(edit self, side: Side) -> Text {
   claim every viewer: Side { @game.stage(viewer) == (old @game).stage(viewer) }
   claim @game.position == old @game.position and @countdown == old @countdown
 
-  prompt = narration.prompt(@game, side)
-  given = @advice_for(side) else return narration.no_hints + prompt
+  given = @advice_for(side) else return @refuse(side, narration.no_hints).to(side)
   @game.mark_hint()
-  narration.hint(given) + prompt
+  narration.hint(given) + narration.prompt(@game, side)
 }
 
 // Returns none while a person has the other seat.

@@ -165,10 +165,7 @@ pub fn Room.act(edit self, side: Side, action: Action, now: MonotonicTime) -> Ne
   claim every Room.carry_on(_, news) returned _ { result == news }
 
   var news = News {}
-  @apply(side, action, edit news) catch refusal {
-    news.to(side).add("{narration.excuse(refusal)}\n{narration.prompt(@game, side)}")
-    return news
-  }
+  @apply(side, action, edit news) catch refusal { return @refuse(side, narration.excuse(refusal)) }
 
   // After a turn's first bid the other is still due. After anything else, something new is.
   if @game.stage(side) is not :bidding(some(_), _) { @countdown = Countdown { started: now } }
@@ -192,19 +189,19 @@ pub fn Room.give(edit self, side: Side, amount: Int) -> News {
   claim @countdown == old @countdown
   claim every viewer: Side { @game.stage(viewer) == (old @game).stage(viewer) }
 
+  if @occupant(side.other()) is :server(_) { return @refuse(side, narration.no_gifts) }
+  @game.give(side, amount) catch refusal { return @refuse(side, narration.excuse(refusal)) }
+
   var news = News {}
-  if @occupant(side.other()) is :server(_) {
-    news.to(side).add(narration.no_gifts + narration.prompt(@game, side))
-    return news
-  }
-
-  @game.give(side, amount) catch refusal {
-    news.to(side).add("{narration.excuse(refusal)}\n{narration.prompt(@game, side)}")
-    return news
-  }
-
   news.tell_both(narration.gift(side, amount, @game.position.purses))
   for viewer in Side.all { news.to(viewer).add(narration.prompt(@game, viewer)) }
+  news
+}
+
+// Tells just that side why it was refused, and asks its question again.
+fn Room.refuse(self, side: Side, excuse: Str) -> News {
+  var news = News {}
+  news.to(side).add(excuse + narration.prompt(@game, side))
   news
 }
 

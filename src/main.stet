@@ -8,6 +8,7 @@ import tasks
 import server/listener
 import ./advice
 import ./bot
+import ./connection_limits
 import ./game { Game }
 import ./lobby { Lobby, Shared }
 import ./room { LastMatch, Room }
@@ -61,8 +62,10 @@ data Options is cli.Cli {
 }
 
 // The exit code is 2 for a bad option, and 1 for any other failure.
-fn main() { serve(talk.options) }
+fn main() { serve(connection_limits.options) }
 
+// This is apart from main so that a test can run the real server with just a few places, and fill
+// it. See with_places in main.tests.
 fn serve(listener_options: listener.Options) {
   Options { listen: address } = cli.read<Options>("griffin")
   with Shared = lobby.new() {

@@ -11,7 +11,7 @@ pub fn with_server(scenario: fn()) {
 pub fn with_places(places: Int, scenario: fn()) {
   scenarios.run(
     () => {
-      serve(listener.Options { ..talk.options, max_connections: places })
+      serve(listener.Options { ..connection_limits.options, max_connections: places })
       0
     },
     settings: ["--listen", "127.0.0.1:8090"],

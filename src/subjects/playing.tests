@@ -13,6 +13,8 @@ import ../main { with_server }
 import ../model { Model }
 import ../referee
 
+const readme: Str = embed "../../README.md"
+
 // What a side must have typed, for these to be the turns that were played.
 fn choices_in(turns: [referee.Played], side: Side) -> List<Text> {
   var choices = List<Text>()
@@ -22,6 +24,14 @@ fn choices_in(turns: [referee.Played], side: Side) -> List<Text> {
   }
 
   choices
+}
+
+test "README.md's example runs as shown" with scenarios {
+  with_server(() => {
+    var screen = receive("ann")
+    for line in ["play lion patio", "hint"] { screen.add("> {line}\n{say("ann", line)}") }
+    expect readme.contains("\n```\n{screen}```\n")
+  })
 }
 
 test "a player can take either side against the server, and then play again" with scenarios {

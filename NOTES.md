@@ -16,30 +16,41 @@
 13. A whole number is judged by its value, whatever its sign, its leading zeros or its length. So in every command, a long one that's out of range is answered as a short one on the same side is.
 
 ## Other rules
-- A pounce is two paths in a straight line in one step, over whatever lies between, even food. It can't cross a hedge.
+**Bids and moves**
+- A pounce goes in a straight line, over whatever lies between, even food. It can't cross a hedge.
 - The feather's holder can't decline a tie, and the winner of a bid has to move. So in a few positions neither side can force a win, and the review calls those "open".
 - To "force a win" is to win for certain, even against someone who guesses every bid.
-- Tables are open to anyone, so a stranger can take a seat that was meant for a friend.
-- The player who joins a table starts with the feather, since the host chose the side and the garden.
-- The food that the griffin lands on decides the winner, whoever steered it there.
 - A bid below 0 is refused as that, unless its player has already bid, and is told so instead.
+
+**Tables and seats**
 - `play` and `host` default to the eagle and the orchard, and `play` to the gentle server.
 - The gentle server's bids are off by up to 4 tokens either way, but it moves as well as the fierce one.
-- When a player leaves or disconnects, the gentle server takes the seat, and a bid that they'd made stands. The seat can't be taken back. A match with no people left is dropped.
-- The review is sent at the end, to those who are still seated, and then each is told the turn that their plain `retry` would choose. A bid or a step is "decisive" if it changed who could force a win, so a bad bid that went unpunished isn't decisive, and isn't mentioned.
-- A player's last match is the latest in which they were still seated when the griffin reached food. It's kept until they disconnect. `review` repeats its review anywhere, even in a match against a person, and doesn't ask their question again.
-- `retry` starts a new match against the server from before the bids of a turn of the last match, on the same side, with the earlier turns as part of it. The turn defaults to the last that began won for the player and didn't end so, or else 1. The skill defaults to that of the server that had the other seat at the end, or gentle if a person did.
-- `retry` is refused first for being at a table, then for having no last match, and then for a number that isn't one of its turns. A line such as `retry 2 3` isn't a command, even at a table, as with `play`.
-- `hint` lists every bid or move that keeps a forced win. If there's none, it gives the smallest purse that would force one, with the griffin and the feather where they are. For a move, that's once the bid is paid and a tie has passed the feather on. Outside a match it's answered as `look` is.
-- A review ends by listing the turns in which a hint gave advice, whether or not a win could be forced. A refused hint doesn't count. A retry keeps just the marks of the turns before it.
-- `give` moves tokens to the opponent, who needn't accept them. Either player may give, more than once, and even after the other has bid. The feather stays where it is, and a gift stands if its giver leaves. Both are told of the gift and the purses, and get their question or waiting line again. From then on it's as if the match had started with those purses, so the review has no line for it.
-- A gift is refused first if the server has the other seat, even one that it took over, then if the first turn's bids have been revealed, then for a number below 1 or above the purse, and last if the giver has bid. Only the giver is told, and gets their question or waiting line again. Outside a match `give 5` is answered as `look` is, and without exactly one whole number `give` isn't a command.
-- A match between two people has a clock, which its opening and `rules` mention. Each has 2 minutes for each bid and each move, counted from when it falls due. Nothing restarts that: not `look`, `review`, `hint`, a gift, a typo, a refused bid or move, or the other side's bid. There's no clock while the server has a seat, including one that it took over.
-- With 30 seconds left, a player who is yet to act is warned once, and asked again.
-- A player who runs out of time leaves the table and stays connected, and the match goes on as it does after `leave`. If neither has bid, both leave, and the match is dropped.
-- A connection is closed after an hour in which it has neither sent a line nor been sent one, wherever its player is. It's closed after 10 minutes of silence if it has never gone beyond `help`, `rules` and `gardens`, or has sent half a line.
-- A player whose network goes dead is disconnected after about three minutes. It can take twice that, if they're sent something late in those three.
-- A player who stops reading is disconnected about three minutes after the unread replies have filled their connection's buffers. Their clock runs as usual, and their later lines wait behind those replies. If they catch up in time, they get every reply, in order.
-- The server admits one player for each 256 KB of its memory limit, if it has the file descriptors, and tells any more that it's full. A connection that never types holds its place for its 10 minutes.
 - `tables` lists the 20 newest, newest first, and counts the rest. Any table can be joined by its number.
+- When a player leaves or disconnects, it's the gentle server that takes the seat, and it keeps it. A match with no people left is dropped.
+
+**Reviews, retries and hints**
+- After the review, each player who is still seated is told the turn that their plain `retry` would choose.
+- A bid or a step is "decisive" if it changed who could force a win, so a bad bid that went unpunished isn't decisive, and isn't mentioned.
+- `review` works anywhere, even in a match against a person, and doesn't ask the player's question again.
+- A retry's turn defaults to the last that began won for the player and didn't end so, or else 1. Its skill defaults to that of the server that had the other seat at the end, or gentle if a person did.
+- `retry` is refused first for being at a table, then for having no last match, and then for a number that isn't one of its turns. A line such as `retry 2 3` isn't a command, even at a table, as with `play`.
+- The purse that a hint names is for the griffin and the feather where they are. For a move, that's once the bid is paid and a tie has passed the feather on. Outside a match `hint` is answered as `look` is.
+- A review ends by listing the turns in which a hint gave advice, whether or not a win could be forced. A refused hint doesn't count. A retry keeps just the marks of the turns before it.
+
+**Gifts**
+- The opponent needn't accept a gift. Either player may give, more than once, and even after the other has bid. A gift stands if its giver leaves, and the review has no line for it.
+- After a gift, both players are told the purses, and get their question or waiting line again.
+- A gift is refused first if the server has the other seat, even one that it took over, then if the first turn's bids have been revealed, then for a number below 1 or above the purse, and last if the giver has bid. The giver then gets their question or waiting line again.
+- Outside a match `give 5` is answered as `look` is, and without exactly one whole number `give` isn't a command.
+
+**The clock**
+- The opening of a match between two people mentions the clock, and so does `rules`. There's no clock while the server has a seat, including one that it took over.
+- The warning only goes to a player who is yet to act, and asks them again.
+- A player who runs out of time leaves the table and stays connected, and the match goes on as it does after `leave`. If neither has bid, both leave, and the match is dropped.
+
+**Connections**
+- A connection's quiet hour starts again whenever it sends a line or is sent one, wherever its player is.
+- A player whose network goes dead is disconnected after about three minutes. It can take twice that, if they're sent something late in those three.
+- A player who stops reading is disconnected about three minutes after the unread replies have filled their connection's buffers. Their later lines wait behind those replies, which come in order if they catch up.
+- The server admits one player for each 256 KB of its memory limit, if it has the file descriptors.
 - A line that isn't a command is pointed to `help`, and one over 256 bytes ends the connection. Case doesn't matter.

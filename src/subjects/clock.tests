@@ -173,7 +173,7 @@ test "whatever two players do, each is warned at 1:30 and out at 2:00" (seed: u6
       news = sitting.wait(1s)
       for player in 0..2 {
         if seconds_asked[player] == 120 {
-          expect news[player] == "You ran out of time, and leave the table.\n"
+          expect news[player] == out_of_time
           expect is_standing(sitting.lobby, player + 1)
         } else if seconds_asked[1 - player] == 120 {
           rival = if player == 0 { "lion" } else { "eagle" }
